@@ -1,0 +1,45 @@
+// Arithmetic modulo a prime, in which all of a sketch's sums are kept.
+//
+// No stream can overflow such a sum. Unlike sums that wrap at 2^64, they can also be divided by any
+// count, and an edge that's added a power of two times loses none of its fingerprint.
+
+pub const prime = (1 << 61) - 1
+
+pub type Residue = Int where 0 <= it < prime
+
+pub fn add(a: Residue, b: Residue) -> Residue {
+  claim result == (a + b) % prime
+
+  sum = a + b
+  if sum >= prime { sum - prime } else { sum }
+}
+
+pub fn negate(a: Residue) -> Residue {
+  claim result == (-a).floor_mod(prime)
+
+  if a == 0 { 0 } else { prime - a }
+}
+
+pub fn multiply(a: Residue, b: Residue) -> Residue { Int(i128(a) * i128(b) % prime) }
+
+// Returns the number that gives 1 when it's multiplied by `a`. This is Euclid's algorithm, which
+// takes only a few steps on the small counts, of either sign, that sketches mostly hold.
+pub fn inverse(a: Residue) -> Residue {
+  require a != 0
+
+  var larger = prime, smaller: Int = a, larger_factor = 0, smaller_factor = 1
+  while smaller > 0 {
+    decreases smaller
+
+    quotient = larger / smaller
+    (larger, smaller) = (smaller, larger % smaller)
+    (larger_factor, smaller_factor) = (smaller_factor, larger_factor - quotient * smaller_factor)
+  }
+
+  larger_factor.floor_mod(prime)
+}
+
+// Returns the number nearest to zero that `a` stands for.
+pub fn signed(a: Residue) -> Int {
+  if a > prime / 2 { a - prime } else { a }
+}
