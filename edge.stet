@@ -1,0 +1,52 @@
+// Edges, and the hashes that say what an edge adds to a sketch and where.
+//
+// Every site has to compute these the same way, so a change here makes old sketches unusable.
+
+import siphash
+import splitmix
+import ./cell { Cell }
+import ./field
+import ./plan { level_count, max_nodes, node_bits }
+
+pub type Node = Int where 0 <= it < max_nodes
+pub type Level = Int where 0 <= it < level_count
+
+// An undirected edge, with its lower-numbered node first.
+pub data Edge { low: Node, high: Node } where low < high
+
+// Returns none for a loop from a node to itself, which connects nothing.
+pub fn Edge.between(a: Node, b: Node) -> Edge? {
+  if a == b { none } else { Edge { low: min(a, b), high: max(a, b) } }
+}
+
+fn Edge.id(self) -> field.Residue { (@low << node_bits) + @high }
+
+// The sums of one copy of this edge, as its low node holds them. Its high node holds their
+// negation.
+pub fn Edge.cell(self, seed: u64) -> Cell {
+  fingerprint = Int(@hash(seed, :fingerprint) % u64(field.prime))
+  Cell { count: 1, ids: @id(), fingerprints: fingerprint }
+}
+
+// The random number that all of this edge's levels are drawn from.
+pub fn Edge.placement(self, seed: u64) -> u64 { @hash(seed, :placement) }
+
+// An edge's level in one round. Levels 0 to 2 each get a quarter of the edges, and each later one
+// gets half as many as the one before. So however many edges leave a group, some level probably
+// has just one. Starting with a half would put two edges together a third of the time.
+pub fn level(placement: u64, round: Size) -> Level {
+  bits = splitmix.mix(placement +% splitmix.increment *% u64(round))
+  lowest_two = Int(bits & 3)
+  if lowest_two != 0 { lowest_two - 1 } else { bits.trailing_zeros() + 1 }
+}
+
+// The limits on the chance of error need an edge's levels to be independent of its fingerprint, so
+// each is hashed with a key of its own.
+type Purpose = placement | fingerprint
+
+fn Edge.hash(self, seed: u64, purpose: Purpose) -> u64 {
+  var key = [u8(0); 16]
+  key.store_le64(0, seed)
+  key[8] = u8(Int(purpose))
+  siphash.siphash13(key, u64(@id()), [])
+}

@@ -1,0 +1,46 @@
+expect Edge.between(5, 2) == Edge { low: 2, high: 5 }
+expect Edge.between(2, 5) == Edge { low: 2, high: 5 }
+expect Edge.between(4, 4) is none
+
+test "different edges have different ids" (a: Edge, b: Edge) {
+  expect (a.id() == b.id()) == (a == b)
+}
+
+test "an edge's sums cancel their negation" (edge: Edge, seed: u64) {
+  sums = edge.cell(seed)
+  expect sums.plus(sums.negated()) == Cell { count: 0, ids: 0, fingerprints: 0 }
+}
+
+test "the deepest level is the last" { expect level(0, 0) == level_count - 1 }
+
+// Whether `count` of `trials` is within five standard deviations of what `chance` predicts.
+fn is_plausible(count: Int, trials: Int, chance: F64) -> Bool {
+  mean = F64(trials) * chance
+  (F64(count) - mean).abs() <= 5.0 * (mean * (1.0 - chance)).sqrt()
+}
+
+test "each level gets the share of the edges that the plan assumes" {
+  round = each(0, 1, 40)
+  var counts = [0; level_count]
+  for high in 1..=20_000 {
+    counts[level(Edge { low: 0, high }.placement(7), round)] += 1
+  }
+
+  for at in 0..10 {
+    expect is_plausible(counts[at], 20_000, 1.0 / F64(1 << max(at, 2)))
+  }
+}
+
+test "two edges that share a level in one round are no likelier to in the next" {
+  var once = 0, twice = 0
+  for seed in 0..20_000 {
+    a = Edge { low: 0, high: 1 }.placement(u64(seed))
+    b = Edge { low: 0, high: 2 }.placement(u64(seed))
+    if level(a, 0) != level(b, 0) { continue }
+    once += 1
+    if level(a, 1) == level(b, 1) { twice += 1 }
+  }
+
+  expect is_plausible(once, 20_000, 5.0 / 24.0)
+  expect is_plausible(twice, once, 5.0 / 24.0)
+}
