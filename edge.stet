@@ -23,13 +23,13 @@ fn Edge.id(self) -> field.Residue { (@low << node_bits) + @high }
 
 // The sums of one copy of this edge, as its low node holds them. Its high node holds their
 // negation.
-pub fn Edge.cell(self, seed: u64) -> Cell {
+internal fn Edge.cell(self, seed: u64) -> Cell {
   fingerprint = Int(@hash(seed, :fingerprint) % u64(field.prime))
   Cell { count: 1, ids: @id(), fingerprints: fingerprint }
 }
 
 // The random number that all of this edge's levels are drawn from.
-pub fn Edge.placement(self, seed: u64) -> u64 { @hash(seed, :placement) }
+internal fn Edge.placement(self, seed: u64) -> u64 { @hash(seed, :placement) }
 
 // An edge's level in one round. Levels 0 to 2 each get a quarter of the edges, and each later one
 // gets half as many as the one before. So however many edges leave a group, some level probably

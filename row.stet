@@ -1,0 +1,37 @@
+// One node's sketch.
+
+import ./cell { Cell, zero }
+import ./edge
+import ./plan { Rounds }
+
+// There's a cell for each level of each round, with all of level 0 first. Few edges reach the deep
+// levels, so the zeros at the end aren't stored, and a node takes room by the logarithm of its
+// degree. Since a row never ends in a zero, rows with the same sums are equal.
+pub type Row { cells: List<Cell> = [] }
+  claim @cells.last() != zero
+
+pub Row is Equal
+
+pub fn Row.new() -> Row { Row {} }
+
+// Adds `sums` to one cell in each round, at the levels that `placement` chooses.
+pub fn Row.add(edit self, sums: Cell, placement: u64, rounds: Rounds) {
+  for round in 0..rounds {
+    level = edge.level(placement, round)
+    at = level * rounds + round
+    if at >= @cells.size {
+      // Rows are nearly all of a sketch's memory and seldom grow, so they don't double.
+      @cells.reserve_exact((level + 1) * rounds - @cells.size)
+      @cells.grow_to(at + 1, zero)
+    }
+
+    @cells[at] = @cells[at].plus(sums)
+  }
+
+  trim(edit @cells)
+}
+
+fn trim(edit cells: List<Cell>) {
+  last = cells.find_last_where(sums => sums != zero) else -1
+  cells.truncate(last + 1)
+}
