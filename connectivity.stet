@@ -25,6 +25,19 @@ pub UnknownNode is Shown {
   }
 }
 
+// What differs between the plans of two sketches that couldn't be merged.
+pub type Mismatch = seeds | node_counts | rounds
+
+pub Mismatch is Shown {
+  fn text(self) -> Text {
+    match self {
+      :seeds => "the sketches have different seeds"
+      :node_counts => "the sketches have different numbers of nodes"
+      :rounds => "the sketches have different numbers of rounds"
+    }
+  }
+}
+
 // The sketches of all the nodes, for the part of a stream that one site has seen. Two are equal
 // if their streams leave every edge with the same count.
 pub type Sketch { pub readonly plan: Plan, rows: List<Row> } where rows.size == plan.node_count
@@ -52,6 +65,17 @@ pub fn Sketch.apply(edit self, update: Update) fails UnknownNode {
   // The opposite signs are what cancel the edge in any group that has both of its nodes.
   @rows[changed.low].add(sums, placement, @plan.rounds)
   @rows[changed.high].add(sums.negated(), placement, @plan.rounds)
+}
+
+// Makes this the sketch of both streams together. Merging a sketch twice counts its stream twice.
+pub fn Sketch.merge(edit self, other: Sketch) fails Mismatch {
+  claim fails == (old @plan != other.plan)
+  claim if fails { identical(self, old self) }
+
+  if @plan.seed != other.plan.seed { fail :seeds }
+  if @plan.node_count != other.plan.node_count { fail :node_counts }
+  if @plan.rounds != other.plan.rounds { fail :rounds }
+  for node in 0..@plan.node_count { @rows[node].merge(other.rows[node]) }
 }
 
 fn Update.ends(self) -> (Int, Int) {

@@ -31,6 +31,13 @@ pub fn Row.add(edit self, sums: Cell, placement: u64, rounds: Rounds) {
   trim(edit @cells)
 }
 
+pub fn Row.merge(edit self, other: Row) {
+  @cells.reserve_exact(max(other.cells.size - @cells.size, 0))
+  @cells.grow_to(other.cells.size, zero)
+  for at, sums in other.cells { @cells[at] = @cells[at].plus(sums) }
+  trim(edit @cells)
+}
+
 fn trim(edit cells: List<Cell>) {
   last = cells.find_last_where(sums => sums != zero) else -1
   cells.truncate(last + 1)
