@@ -3,6 +3,7 @@
 
 pub module
 
+import ./cut { Cut }
 import ./edge
 import ./plan as plans
 import ./row { Row }
@@ -37,6 +38,9 @@ pub Mismatch is Shown {
     }
   }
 }
+
+// What a group's sketches show: an edge that leaves it, that there's none, or neither.
+pub type Outgoing = found(Edge) | closed | unresolved
 
 // The sketches of all the nodes, for the part of a stream that one site has seen. Two are equal
 // if their streams leave every edge with the same count.
@@ -76,6 +80,23 @@ pub fn Sketch.merge(edit self, other: Sketch) fails Mismatch {
   if @plan.node_count != other.plan.node_count { fail :node_counts }
   if @plan.rounds != other.plan.rounds { fail :rounds }
   for node in 0..@plan.node_count { @rows[node].merge(other.rows[node]) }
+}
+
+// Adds up the sketches of a group of nodes, to find an edge that has just one of its nodes there.
+// A node that's listed twice counts once. The chance of :unresolved is under 0.21 ^ plan.rounds, if
+// the group doesn't depend on the seed and no edge's count is below zero.
+pub fn Sketch.edge_leaving(self, group: [Int]) -> Outgoing fails UnknownNode {
+  members = Set.of(group.map(node => checked_node(@plan, node)))
+  nodes = members.keys()
+  for round in 0..@plan.rounds {
+    cut = Cut.of(@plan, @rows, nodes, round)
+    if cut.is_empty() { return :closed }
+    for crossing in cut.decode(@plan, node => members.has(node)) {
+      if crossing.count > 0 { return :found(crossing.edge) }
+    }
+  }
+
+  :unresolved
 }
 
 fn Update.ends(self) -> (Int, Int) {

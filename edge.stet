@@ -28,6 +28,20 @@ internal fn Edge.cell(self, seed: u64) -> Cell {
   Cell { count: 1, ids: @id(), fingerprints: fingerprint }
 }
 
+// Returns the edge that `sums` holds, if it holds some number of copies of just one. Dividing by
+// the count gives that edge's id, and if there are several edges, the fingerprint won't agree.
+pub fn sole_edge(sums: Cell, seed: u64) -> Edge? {
+  if sums.count == 0 { return none }
+  id = field.multiply(sums.ids, field.inverse(sums.count))
+  low = id >> node_bits
+  high = id & (max_nodes - 1)
+  if low >= high { return none }
+
+  found = Edge { low, high }
+  expected = field.multiply(sums.count, found.cell(seed).fingerprints)
+  if sums.fingerprints == expected { found } else { none }
+}
+
 // The random number that all of this edge's levels are drawn from.
 internal fn Edge.placement(self, seed: u64) -> u64 { @hash(seed, :placement) }
 

@@ -11,6 +11,23 @@ test "an edge's sums cancel their negation" (edge: Edge, seed: u64) {
   expect sums.plus(sums.negated()) == Cell { count: 0, ids: 0, fingerprints: 0 }
 }
 
+test "any number of copies of one edge is decoded" (edge: Edge, seed: u64, count: field.Residue) {
+  one = edge.cell(seed)
+  sums = Cell {
+    count,
+    ids: field.multiply(count, one.ids),
+    fingerprints: field.multiply(count, one.fingerprints),
+  }
+
+  expect sole_edge(sums, seed) == if count == 0 { none } else { some(edge) }
+}
+
+test "two edges aren't mistaken for the one between them" (seed: u64) {
+  sums = Edge { low: 0, high: 1 }.cell(seed).plus(Edge { low: 0, high: 3 }.cell(seed))
+  expect sums.ids == 2 * Edge { low: 0, high: 2 }.id()
+  expect sole_edge(sums, seed) is none
+}
+
 test "the deepest level is the last" { expect level(0, 0) == level_count - 1 }
 
 // Whether `count` of `trials` is within five standard deviations of what `chance` predicts.

@@ -75,7 +75,8 @@ pub fn Plan.unresolved_chance(self) -> F64 {
 
 // A limit on the chance that a recovery says something false, by returning an edge that isn't in
 // the graph or by marking an incomplete piece as resolved. That takes a collision of fingerprints.
-// Each round tests each group's levels and their total, and each piece is tested once at the end.
+// In each round, each group is tested for having no outgoing edge and each of its levels for having
+// one. Each piece is tested once more at the end.
 pub fn Plan.wrong_chance(self) -> F64 {
   F64(@node_count * (@rounds * (level_count + 1) + 1)) * collision_chance
 }

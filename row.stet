@@ -38,6 +38,15 @@ pub fn Row.merge(edit self, other: Row) {
   trim(edit @cells)
 }
 
+// Adds this row's cells for one round to `levels`, which has a cell for each level.
+pub fn Row.add_round_to(self, edit levels: List<Cell>, round: Size, rounds: Rounds) {
+  levels.grow_to(@cells.size.ceil_div(rounds), zero)
+  for at in round..@cells.size by rounds {
+    level = at / rounds
+    levels[level] = levels[level].plus(@cells[at])
+  }
+}
+
 fn trim(edit cells: List<Cell>) {
   last = cells.find_last_where(sums => sums != zero) else -1
   cells.truncate(last + 1)
