@@ -4,8 +4,9 @@
 pub module
 
 import ./cut { Cut }
-import ./edge
+import ./edge { checked_node }
 import ./plan as plans
+import ./recovery
 import ./row { Row }
 
 pub type Plan = plans.Plan
@@ -14,17 +15,13 @@ pub type NodeCount = plans.NodeCount
 pub type Rounds = plans.Rounds
 pub type Node = edge.Node
 pub type Edge = edge.Edge
+pub type UnknownNode = edge.UnknownNode
+pub type Recovery = recovery.Recovery
+pub type Piece = recovery.Piece
+pub type Connection = recovery.Connection
 
 // One step of a stream. Edges are undirected, so the two nodes can come in either order.
 pub type Update = add(Int, Int) | remove(Int, Int)
-
-pub data UnknownNode { node: Int, node_count: Int }
-
-pub UnknownNode is Shown {
-  fn text(self) -> Text {
-    "there's no node {@node} among the {@node_count} numbered from 0"
-  }
-}
 
 // What differs between the plans of two sketches that couldn't be merged.
 pub type Mismatch = seeds | node_counts | rounds
@@ -61,7 +58,7 @@ pub fn Sketch.remove(edit self, a: Int, b: Int) fails UnknownNode { @apply(:remo
 
 pub fn Sketch.apply(edit self, update: Update) fails UnknownNode {
   (a, b) = update.ends()
-  changed = Edge.between(checked_node(@plan, a), checked_node(@plan, b)) else return
+  changed = Edge.between(checked_node(a, @plan), checked_node(b, @plan)) else return
   added = changed.cell(@plan.seed)
   sums = if update is :add(_, _) { added } else { added.negated() }
   placement = changed.placement(@plan.seed)
@@ -86,7 +83,7 @@ pub fn Sketch.merge(edit self, other: Sketch) fails Mismatch {
 // A node that's listed twice counts once. The chance of :unresolved is under 0.21 ^ plan.rounds, if
 // the group doesn't depend on the seed and no edge's count is below zero.
 pub fn Sketch.edge_leaving(self, group: [Int]) -> Outgoing fails UnknownNode {
-  members = Set.of(group.map(node => checked_node(@plan, node)))
+  members = Set.of(group.map(node => checked_node(node, @plan)))
   nodes = members.keys()
   for round in 0..@plan.rounds {
     cut = Cut.of(@plan, @rows, nodes, round)
@@ -99,13 +96,11 @@ pub fn Sketch.edge_leaving(self, group: [Int]) -> Outgoing fails UnknownNode {
   :unresolved
 }
 
+// Returns a spanning forest and the connected pieces. The sketch can go on taking updates.
+pub fn Sketch.recover(self) -> Recovery { recovery.recover(@plan, @rows) }
+
 fn Update.ends(self) -> (Int, Int) {
   match self {
     :add(a, b) | :remove(a, b) => (a, b)
   }
-}
-
-fn checked_node(plan: Plan, node: Int) -> Node {
-  if not (0 <= node < plan.node_count) { fail UnknownNode { node, node_count: plan.node_count } }
-  node
 }

@@ -6,10 +6,23 @@ import siphash
 import splitmix
 import ./cell { Cell }
 import ./field
-import ./plan { level_count, max_nodes, node_bits }
+import ./plan { Plan, level_count, max_nodes, node_bits }
 
 pub type Node = Int where 0 <= it < max_nodes
 pub type Level = Int where 0 <= it < level_count
+
+pub data UnknownNode { node: Int, node_count: Int }
+
+pub UnknownNode is Shown {
+  fn text(self) -> Text {
+    "there's no node {@node} among the {@node_count} numbered from 0"
+  }
+}
+
+pub fn checked_node(node: Int, plan: Plan) -> Node fails UnknownNode {
+  if not (0 <= node < plan.node_count) { fail UnknownNode { node, node_count: plan.node_count } }
+  node
+}
 
 // An undirected edge, with its lower-numbered node first.
 pub data Edge { low: Node, high: Node } where low < high

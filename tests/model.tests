@@ -20,3 +20,17 @@ pub fn edges_where(counts: Map<Edge, Int>, keep: fn(Int) -> Bool) -> List<Edge> 
 }
 
 pub fn leaves(edge: Edge, group: [Int]) -> Bool { group.has(edge.low) != group.has(edge.high) }
+
+// Labels each node with the lowest node that it can reach.
+pub fn lowest_reachable(node_count: Size, edges: [Edge]) -> List<Int> {
+  var labels = List<Int>.filled_by(node_count, node => node)
+  while edges.any(edge => labels[edge.low] != labels[edge.high]) {
+    for edge in edges {
+      lowest = min(labels[edge.low], labels[edge.high])
+      labels[edge.low] = lowest
+      labels[edge.high] = lowest
+    }
+  }
+
+  labels
+}
