@@ -3,6 +3,8 @@
 
 pub module
 
+import bytes { Bytes }
+import crc
 import ./cut { Cut }
 import ./edge { checked_node }
 import ./plan as plans
@@ -39,11 +41,27 @@ pub Mismatch is Shown {
 // What a group's sketches show: an edge that leaves it, that there's none, or neither.
 pub type Outgoing = found(Edge) | closed | unresolved
 
+// Why bytes couldn't be read as a sketch.
+pub type Unreadable = unknown_format | damaged
+
+pub Unreadable is Shown {
+  fn text(self) -> Text {
+    match self {
+      :unknown_format => "this isn't a sketch that this version can read"
+      :damaged => "the sketch is damaged or cut short"
+    }
+  }
+}
+
+// The digit has to change if the hashes or the order of a row's cells ever do.
+const format_tag = "CSK1"
+
 // The sketches of all the nodes, for the part of a stream that one site has seen. Two are equal
 // if their streams leave every edge with the same count.
 pub type Sketch { pub readonly plan: Plan, rows: List<Row> } where rows.size == plan.node_count
 
 pub Sketch is Equal
+Sketch is Bytes
 
 // Returns the sketch of a graph with no edges.
 pub fn Sketch.new(plan: Plan) -> Sketch {
@@ -98,6 +116,22 @@ pub fn Sketch.edge_leaving(self, group: [Int]) -> Outgoing fails UnknownNode {
 
 // Returns a spanning forest and the connected pieces. The sketch can go on taking updates.
 pub fn Sketch.recover(self) -> Recovery { recovery.recover(@plan, @rows) }
+
+// Returns bytes to save or to send to another site. They end with a checksum, since a damaged sum
+// would otherwise spoil every sketch that it was merged into.
+pub fn Sketch.to_bytes(self) -> List<u8> {
+  var out = copy format_tag.bytes
+  bytes.encode_to(self, edit out)
+  out.put_le32(crc.crc32c(0, out))
+  out
+}
+
+pub fn Sketch.from_bytes(input: [u8]) -> Sketch fails Unreadable {
+  if not input.starts_with(format_tag) { fail :unknown_format }
+  end = input.size - 4
+  if end < format_tag.size or input.le32(end) != crc.crc32c(0, input[..end]) { fail :damaged }
+  bytes.try_decode<Sketch>(input[format_tag.size..end]) else fail :damaged
+}
 
 fn Update.ends(self) -> (Int, Int) {
   match self {

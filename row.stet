@@ -1,5 +1,6 @@
 // One node's sketch.
 
+import bytes { Bytes }
 import ./cell { Cell, zero }
 import ./edge
 import ./plan { Rounds }
@@ -11,6 +12,7 @@ pub type Row { cells: List<Cell> = [] }
   claim @cells.last() != zero
 
 pub Row is Equal
+pub Row is Bytes
 
 pub fn Row.new() -> Row { Row {} }
 

@@ -1,0 +1,97 @@
+import bytes { Bytes }
+import codec
+import connectivity { Plan, Sketch, Unreadable }
+import crc
+import ./streams { Step, sketch_of, small_plan }
+
+test "a sketch reads back as it was written" (seed: u64, steps: List<Step>) {
+  sketch = sketch_of(small_plan(seed), steps)
+  expect Sketch.from_bytes(sketch.to_bytes()) == sketch
+}
+
+test "an edge that's added and removed leaves no trace in the bytes" (
+  seed: u64,
+  steps: List<Step>,
+) {
+  before = sketch_of(small_plan(seed), steps)
+  var sketch = copy before
+  sketch.add(2, 5)
+  sketch.remove(2, 5)
+  expect sketch.to_bytes() == before.to_bytes()
+}
+
+fn sample() -> Sketch {
+  var sketch = Sketch(Plan { node_count: 3, seed: 7, rounds: 2 })
+  sketch.add(1, 2)
+  sketch
+}
+
+// This pins the hashes and the layout, which sites that run different versions have to share.
+const sample_hex = [
+  "43534b3182d970af9983ed80ffa2e9ec020307a301f81260a803522ba64545e41f12d2332d8c2da5151b",
+  "02000040010000000000000000000000000000000000001f12d2332d8c2da5151b0200004001a803522b",
+  "a64545e41fed2dccd273d25a0a1ffdffffbfffffff1f1ffeffffffffffff1f0000000000000000000000",
+  "000000000000001fed2dccd273d25a0a1ffdffffbfffffff1f1ffeffffffffffff1f0204cfb5",
+]
+
+test "the format doesn't change" { expect codec.hex(sample().to_bytes()) == sample_hex.join("") }
+
+test "a flipped bit is refused" {
+  var sent = sample().to_bytes()
+  at = each(0..sent.size)
+  sent[at] ^= u8(1) << each(0, 7)
+  reason: Unreadable = if at < 4 { :unknown_format } else { :damaged }
+  expect Sketch.from_bytes(sent) fails reason
+}
+
+test "a sketch that's cut short is refused" {
+  sent = sample().to_bytes()
+  size = each(0..sent.size)
+  reason: Unreadable = if size < 4 { :unknown_format } else { :damaged }
+  expect Sketch.from_bytes(sent[..size]) fails reason
+}
+
+// These are written as a sketch is, but can hold what no stream would give.
+data ForgedCell { count: Int, ids: Int, fingerprints: Int }
+data ForgedRow { cells: List<ForgedCell> }
+data Forged is Bytes { plan: Plan, rows: List<ForgedRow> }
+
+fn Forged.sent(self) -> List<u8> {
+  var out = concat(["CSK1", bytes.encode(self)])
+  out.put_le32(crc.crc32c(0, out))
+  out
+}
+
+fn forged_sample() -> Forged {
+  sent = sample().to_bytes()
+  bytes.try_decode<Forged>(sent[4..sent.size - 4]) else panic("Forged has a sketch's fields")
+}
+
+test "a good checksum doesn't let in sums that break a sketch's rules" {
+  var forged = forged_sample()
+  expect Sketch.from_bytes(forged.sent()) == sample()
+  match each(0..4) {
+    0 => _ = forged.rows.pop()
+    1 => forged.rows[0].cells.push(ForgedCell { count: 0, ids: 0, fingerprints: 0 })
+    2 => forged.rows[0].cells.push(ForgedCell { count: -1, ids: 0, fingerprints: 0 })
+    else => forged.rows[0].cells.push(ForgedCell { count: 1, ids: 1 << 61, fingerprints: 0 })
+  }
+
+  expect Sketch.from_bytes(forged.sent()) fails :damaged
+}
+
+test "a forged edge that doesn't leave its group isn't followed" {
+  var forged = forged_sample()
+  forged.rows.swap(0, 1)
+  forged.rows[2].cells.clear()
+  recovery = Sketch.from_bytes(forged.sent()).recover()
+  expect recovery.forest.is_empty() and not recovery.is_complete()
+}
+
+test "a forged edge to an unknown node isn't followed" {
+  var forged = forged_sample()
+  _ = forged.rows.pop()
+  forged.plan.node_count = 2
+  recovery = Sketch.from_bytes(forged.sent()).recover()
+  expect recovery.forest.is_empty() and not recovery.is_complete()
+}
