@@ -5,6 +5,7 @@ pub module
 
 import bytes { Bytes }
 import crc
+import ./batch { Batch }
 import ./cut { Cut }
 import ./edge { checked_node }
 import ./plan as plans
@@ -84,6 +85,21 @@ pub fn Sketch.apply(edit self, update: Update) fails UnknownNode {
   // The opposite signs are what cancel the edge in any group that has both of its nodes.
   @rows[changed.low].add(sums, placement, @plan.rounds)
   @rows[changed.high].add(sums.negated(), placement, @plan.rounds)
+}
+
+// Applies all the updates, or none if one has an unknown node. This uses every core, and is fastest
+// when each node has many updates. It takes about 50 bytes for each update while it runs.
+pub fn Sketch.apply_all(edit self, updates: [Update]) fails UnknownNode {
+  claim if fails { identical(self, old self) }
+
+  var pending = Batch.new()
+  for update in updates {
+    (a, b) = update.ends()
+    changed = Edge.between(checked_node(a, @plan), checked_node(b, @plan)) else continue
+    pending.push(changed, update is :add(_, _))
+  }
+
+  pending.apply_to(edit @rows, @plan)
 }
 
 // Makes this the sketch of both streams together. Merging a sketch twice counts its stream twice.
