@@ -10,8 +10,9 @@ pub type Residue = Int where 0 <= it < prime
 pub fn add(a: Residue, b: Residue) -> Residue {
   claim result == (a + b) % prime
 
-  sum = a + b
-  if sum >= prime { sum - prime } else { sum }
+  // An `if` here would be mispredicted half the time, in the loop that all updates go through.
+  excess = a + b - prime
+  excess + ((excess >> 63) & prime)
 }
 
 pub fn negate(a: Residue) -> Residue {
