@@ -81,6 +81,8 @@ pub fn Sketch.apply(edit self, update: Update) fails UnknownNode {
   added = changed.cell(@plan.seed)
   sums = if update is :add(_, _) { added } else { added.negated() }
   placement = changed.placement(@plan.seed)
+  @rows[changed.low].prefetch(placement, @plan.rounds)
+  @rows[changed.high].prefetch(placement, @plan.rounds)
 
   // The opposite signs are what cancel the edge in any group that has both of its nodes.
   @rows[changed.low].add(sums, placement, @plan.rounds)

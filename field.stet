@@ -11,8 +11,9 @@ pub fn add(a: Residue, b: Residue) -> Residue {
   claim result == (a + b) % prime
 
   // An `if` here would be mispredicted half the time, in the loop that all updates go through.
-  excess = a + b - prime
-  excess + ((excess >> 63) & prime)
+  // If the sum is below the prime, subtracting wraps around to a larger number.
+  sum = u64(a + b)
+  Int(min(sum, sum -% u64(prime)))
 }
 
 pub fn negate(a: Residue) -> Residue {

@@ -33,6 +33,13 @@ pub fn Row.add(edit self, sums: Cell, placement: u64, rounds: Rounds) {
   trim(edit @cells)
 }
 
+// Starts loading the cells that `add` will change, so that their cache misses overlap.
+pub fn Row.prefetch(self, placement: u64, rounds: Rounds) {
+  for round in 0..rounds {
+    @cells.prefetch(edge.level(placement, round) * rounds + round)
+  }
+}
+
 pub fn Row.merge(edit self, other: Row) {
   @cells.reserve_exact(max(other.cells.size - @cells.size, 0))
   @cells.grow_to(other.cells.size, zero)
