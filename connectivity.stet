@@ -8,9 +8,11 @@ import crc
 import ./batch { Batch }
 import ./cut { Cut }
 import ./edge { checked_node }
+import ./field { prime }
 import ./plan as plans
 import ./recovery
 import ./row { Row }
+import ./sums { Slot }
 
 pub type Plan = plans.Plan
 pub type PlanError = plans.PlanError
@@ -66,6 +68,9 @@ Sketch is Bytes
 
 // Returns the sketch of a graph with no edges.
 pub fn Sketch.new(plan: Plan) -> Sketch {
+  claim result.plan == plan
+  claim every slot: Slot { result.sum_at(slot) == 0 }
+
   Sketch { plan, rows: List.filled(plan.node_count, Row.new()) }
 }
 
@@ -76,17 +81,26 @@ pub fn Sketch.add(edit self, a: Int, b: Int) fails UnknownNode { @apply(:add(a, 
 pub fn Sketch.remove(edit self, a: Int, b: Int) fails UnknownNode { @apply(:remove(a, b)) }
 
 pub fn Sketch.apply(edit self, update: Update) fails UnknownNode {
+  claim @plan == old @plan
+  claim fails == not sums.has_known_nodes(update, @plan)
+  claim if fails { identical(self, old self) }
+  claim if succeeds {
+    every slot: Slot {
+      @sum_at(slot) == ((old self).sum_at(slot) + sums.share(update, @plan, slot)) % prime
+    }
+  }
+
   (a, b) = update.ends()
   changed = Edge.between(checked_node(a, @plan), checked_node(b, @plan)) else return
   added = changed.cell(@plan.seed)
-  sums = if update is :add(_, _) { added } else { added.negated() }
+  change = if update is :add(_, _) { added } else { added.negated() }
   placement = changed.placement(@plan.seed)
   @rows[changed.low].prefetch(placement, @plan.rounds)
   @rows[changed.high].prefetch(placement, @plan.rounds)
 
   // The opposite signs are what cancel the edge in any group that has both of its nodes.
-  @rows[changed.low].add(sums, placement, @plan.rounds)
-  @rows[changed.high].add(sums.negated(), placement, @plan.rounds)
+  @rows[changed.low].add(change, placement, @plan.rounds)
+  @rows[changed.high].add(change.negated(), placement, @plan.rounds)
 }
 
 // Applies all the updates, or none if one has an unknown node. This uses every core, and is fastest
@@ -106,8 +120,14 @@ pub fn Sketch.apply_all(edit self, updates: [Update]) fails UnknownNode {
 
 // Makes this the sketch of both streams together. Merging a sketch twice counts its stream twice.
 pub fn Sketch.merge(edit self, other: Sketch) fails Mismatch {
-  claim fails == (old @plan != other.plan)
+  claim @plan == old @plan
+  claim fails == (@plan != other.plan)
   claim if fails { identical(self, old self) }
+  claim if succeeds {
+    every slot: Slot {
+      @sum_at(slot) == ((old self).sum_at(slot) + other.sum_at(slot)) % prime
+    }
+  }
 
   if @plan.seed != other.plan.seed { fail :seeds }
   if @plan.node_count != other.plan.node_count { fail :node_counts }
@@ -151,8 +171,30 @@ pub fn Sketch.from_bytes(input: [u8]) -> Sketch fails Unreadable {
   bytes.try_decode<Sketch>(input[format_tag.size..end]) else fail :damaged
 }
 
-fn Update.ends(self) -> (Int, Int) {
+internal fn Update.ends(self) -> (Int, Int) {
   match self {
     :add(a, b) | :remove(a, b) => (a, b)
+  }
+}
+
+// One of the sketch's sums, which is 0 if it isn't stored.
+internal spec fn Sketch.sum_at(self, slot: Slot) -> Int {
+  if slot.node < @rows.size { slot.part_of(@rows[slot.node].at(slot.index)) } else { 0 }
+}
+
+internal proof fn same_sums_are_equal(a: Sketch, b: Sketch) {
+  require a.plan == b.plan, every slot: Slot { a.sum_at(slot) == b.sum_at(slot) }
+  claim a == b
+
+  prove every node in 0..a.rows.size { a.rows[node] == b.rows[node] } by {
+    prove every index: Size { a.rows[node].at(index) == b.rows[node].at(index) } by {
+      prove a.sum_at(Slot { node, index, part: :count })
+        == b.sum_at(Slot { node, index, part: :count })
+      prove a.sum_at(Slot { node, index, part: :ids }) == b.sum_at(Slot { node, index, part: :ids })
+      prove a.sum_at(Slot { node, index, part: :fingerprints })
+        == b.sum_at(Slot { node, index, part: :fingerprints })
+    }
+
+    row.same_cells_are_equal(a.rows[node], b.rows[node])
   }
 }

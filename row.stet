@@ -14,13 +14,33 @@ pub type Row { cells: List<Cell> = [] }
 pub Row is Equal
 pub Row is Bytes
 
-pub fn Row.new() -> Row { Row {} }
+pub fn Row.new() -> Row {
+  claim every index: Size { result.at(index) == zero }
+
+  Row {}
+}
 
 // Adds `sums` to one cell in each round, at the levels that `placement` chooses.
 pub fn Row.add(edit self, sums: Cell, placement: u64, rounds: Rounds) {
+  claim every index: Size {
+    @at(index)
+      == (old self).at(index).plus(if is_chosen(index, placement, rounds) { sums } else { zero })
+  }
+
   for round in 0..rounds {
+    invariant every index: Size {
+      cell_at(@cells, index) == cell_at(old @cells, index).plus(
+        if index % rounds < round and is_chosen(index, placement, rounds) { sums } else { zero }
+      )
+    }
+
     level = edge.level(placement, round)
     at = level * rounds + round
+    prove at % rounds == round and at / rounds == level
+    prove every index: Size {
+      if index % rounds == round and index / rounds == level { index == at }
+    }
+
     if at >= @cells.size {
       // Rows are nearly all of a sketch's memory and seldom grow, so they don't double.
       @cells.reserve_exact((level + 1) * rounds - @cells.size)
@@ -41,6 +61,8 @@ pub fn Row.prefetch(self, placement: u64, rounds: Rounds) {
 }
 
 pub fn Row.merge(edit self, other: Row) {
+  claim every index: Size { @at(index) == (old self).at(index).plus(other.at(index)) }
+
   @cells.reserve_exact(max(other.cells.size - @cells.size, 0))
   @cells.grow_to(other.cells.size, zero)
   for at, sums in other.cells { @cells[at] = @cells[at].plus(sums) }
@@ -57,6 +79,28 @@ pub fn Row.add_round_to(self, edit levels: List<Cell>, round: Size, rounds: Roun
 }
 
 fn trim(edit cells: List<Cell>) {
+  claim cells.last() != zero
+  claim every index: Size { cell_at(cells, index) == cell_at(old cells, index) }
+
   last = cells.find_last_where(sums => sums != zero) else -1
   cells.truncate(last + 1)
+}
+
+// The cell at any index, including the zeros that aren't stored.
+pub spec fn Row.at(self, index: Int) -> Cell { cell_at(@cells, index) }
+
+spec fn cell_at(cells: [Cell], index: Int) -> Cell { cells.get(index) else zero }
+
+pub spec fn is_chosen(index: Size, placement: u64, rounds: Rounds) -> Bool {
+  index / rounds == edge.level(placement, index % rounds)
+}
+
+pub proof fn same_cells_are_equal(a: Row, b: Row) {
+  require every index: Size { a.at(index) == b.at(index) }
+  claim a == b
+
+  prove if a.cells.size > 0 { a.at(a.cells.size - 1) != zero }
+  prove if b.cells.size > 0 { b.at(b.cells.size - 1) != zero }
+  prove a.cells.size == b.cells.size
+  prove every index in 0..a.cells.size { a.at(index) == b.at(index) }
 }

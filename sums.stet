@@ -1,0 +1,38 @@
+// The terms that claims use to speak of a sketch's sums one at a time. None of this is compiled.
+
+import ./cell { Cell }
+import ./connectivity { Update }
+import ./edge { Edge }
+import ./field { prime }
+import ./plan { Plan }
+import ./row
+
+pub type Part = count | ids | fingerprints
+
+// Where one sum is: in which node's row, in which of its cells, and in which part of that.
+pub data Slot { node: Size, index: Size, part: Part }
+
+pub spec fn Slot.part_of(self, sums: Cell) -> Int {
+  match @part {
+    :count => sums.count
+    :ids => sums.ids
+    :fingerprints => sums.fingerprints
+  }
+}
+
+pub spec fn has_known_nodes(update: Update, plan: Plan) -> Bool {
+  (a, b) = update.ends()
+  0 <= a < plan.node_count and 0 <= b < plan.node_count
+}
+
+// What an update adds to one sum, modulo the prime. It doesn't depend on what's in the sketch.
+pub spec fn share(update: Update, plan: Plan, slot: Slot) -> Int {
+  claim result >= 0
+
+  (a, b) = update.ends()
+  if not has_known_nodes(update, plan) or a == b or (slot.node != a and slot.node != b) { return 0 }
+  changed = Edge { low: min(a, b), high: max(a, b) }
+  if not row.is_chosen(slot.index, changed.placement(plan.seed), plan.rounds) { return 0 }
+  amount = slot.part_of(changed.cell(plan.seed))
+  if (update is :add(_, _)) == (slot.node == changed.low) { amount } else { prime - amount }
+}
