@@ -142,7 +142,7 @@ pub fn Sketch.edge_leaving(self, group: [Int]) -> Outgoing fails UnknownNode {
   members = Set.of(group.map(node => checked_node(node, @plan)))
   nodes = members.keys()
   for round in 0..@plan.rounds {
-    cut = Cut.of(@plan, @rows, nodes, round)
+    cut = @cut(nodes, round)
     if cut.is_empty() { return :closed }
     for crossing in cut.decode(@plan, node => members.has(node)) {
       if crossing.count > 0 { return :found(crossing.edge) }
@@ -177,9 +177,18 @@ internal fn Update.ends(self) -> (Int, Int) {
   }
 }
 
-// One of the sketch's sums, which is 0 if it isn't stored.
+internal fn Sketch.cut(self, group: [Node], round: Size) -> Cut {
+  require round < @plan.rounds
+
+  Cut.of(@plan, @rows, group, round)
+}
+
+internal spec fn Sketch.group_total(self, group: [Node], index: Int, part: sums.Part) -> Int {
+  sums.group_total(@rows, group, index, part)
+}
+
 internal spec fn Sketch.sum_at(self, slot: Slot) -> Int {
-  if slot.node < @rows.size { slot.part_of(@rows[slot.node].at(slot.index)) } else { 0 }
+  sums.sum_at(@rows, slot.node, slot.index, slot.part)
 }
 
 internal proof fn same_sums_are_equal(a: Sketch, b: Sketch) {

@@ -3,9 +3,10 @@
 
 import ./cell { Cell, zero }
 import ./edge { Edge, Node }
-import ./field
+import ./field { prime }
 import ./plan { Plan }
 import ./row { Row }
+import ./sums { Part }
 
 pub type Cut { levels: List<Cell> }
 
@@ -14,12 +15,30 @@ pub data Crossing { edge: Edge, count: Int }
 
 // No node may be in `group` twice.
 pub fn Cut.of(plan: Plan, rows: [Row], group: [Node], round: Size) -> Cut {
+  require round < plan.rounds
+  claim every level: Size {
+    every part: Part {
+      part.within(result.at(level))
+        == sums.group_total(rows, group, level * plan.rounds + round, part) % prime
+    }
+  }
+
   var levels = List<Cell>()
-  for node in group { rows[node].add_round_to(edit levels, round, plan.rounds) }
+  for at, node in group {
+    invariant every level: Size {
+      every part: Part {
+        part.within(row.cell_at(levels, level))
+          == sums.group_total(rows, group[..at], level * plan.rounds + round, part) % prime
+      }
+    }
+
+    rows[node].add_round_to(edit levels, round, plan.rounds)
+  }
+
   Cut { levels }
 }
 
-pub fn Cut.is_empty(self) -> Bool { @levels.all(sums => sums == zero) }
+pub fn Cut.is_empty(self) -> Bool { @levels.all(level => level == zero) }
 
 // Returns the edges that are alone on their levels.
 pub fn Cut.decode(self, plan: Plan, is_member: pure fn(Node) -> Bool) -> List<Crossing> {
@@ -28,15 +47,17 @@ pub fn Cut.decode(self, plan: Plan, is_member: pure fn(Node) -> Bool) -> List<Cr
       and is_member(crossing.edge.low) != is_member(crossing.edge.high)
   }
 
-  @levels.filter_map(sums => {
-    found = try edge.sole_edge(sums, plan.seed)
+  @levels.filter_map(level => {
+    found = try edge.sole_edge(level, plan.seed)
 
     // Only a collision of fingerprints or a forged sketch can give an edge that isn't in the cut.
     if found.high >= plan.node_count or is_member(found.low) == is_member(found.high) {
       return none
     }
 
-    count = field.signed(sums.count)
+    count = field.signed(level.count)
     Crossing { edge: found, count: if is_member(found.low) { count } else { -count } }
   })
 }
+
+pub spec fn Cut.at(self, level: Size) -> Cell { row.cell_at(@levels, level) }

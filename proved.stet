@@ -1,8 +1,9 @@
 // Laws about several calls. This file is only here for its proofs, and users can't import it.
 
-import ./connectivity { Plan, Sketch, Update, same_sums_are_equal }
+import ./connectivity { Node, Plan, Sketch, Update, same_sums_are_equal }
 import ./field { prime }
-import ./sums { Slot, has_known_nodes, share }
+import ./plan { level_count }
+import ./sums { Part, Slot, has_known_nodes, share }
 
 // Adding an edge and removing it restores any sketch, whichever node is named first.
 pub fn add_then_remove(edit sketch: Sketch, a: Int, b: Int, is_flipped: Bool) {
@@ -48,6 +49,93 @@ pub fn merge_two_sites(plan: Plan, here: [Update], there: [Update], combined: [U
 
   proof same_sums_are_equal(merged, whole)
   merged == whole
+}
+
+// An edge cancels in a group that has both of its nodes, and isn't seen by one that has neither.
+pub fn update_that_stays_on_one_side(
+  edit sketch: Sketch,
+  update: Update,
+  group: [Node],
+  round: Size,
+) -> ProofOnly<Bool> {
+  proved require round < sketch.plan.rounds and has_no_repeats(group)
+  proved require is_in(group, update.ends().0) == is_in(group, update.ends().1)
+  claim if succeeds { result }
+
+  before = sketch.cut(group, round)
+  sketch.apply(update)
+  after = sketch.cut(group, round)
+  prove every level in 0..level_count { after.at(level) == before.at(level) } by {
+    spec index = level * sketch.plan.rounds + round
+    prove every part: Part {
+      part.within(after.at(level)) == part.within(before.at(level))
+    } by {
+      total_gains_shares(old sketch, sketch, update, group, index, part)
+    }
+
+    prove Part.count.within(after.at(level)) == Part.count.within(before.at(level))
+    prove Part.ids.within(after.at(level)) == Part.ids.within(before.at(level))
+    prove Part.fingerprints.within(after.at(level)) == Part.fingerprints.within(before.at(level))
+  }
+
+  proof_only(every level in 0..level_count { after.at(level) == before.at(level) })
+}
+
+spec fn has_no_repeats(group: [Node]) -> Bool {
+  every i in 0..group.size {
+    every j in 0..i { group[i] != group[j] }
+  }
+}
+
+spec fn is_in(group: [Node], node: Int) -> Bool {
+  any member in group { member == node }
+}
+
+spec fn share_in(
+  group: [Node],
+  update: Update,
+  plan: Plan,
+  node: Int,
+  index: Size,
+  part: Part,
+) -> Int {
+  claim result >= 0
+
+  if is_in(group, node) { share(update, plan, Slot { node, index, part }) } else { 0 }
+}
+
+// A group's total gains the shares of those of the update's two nodes that are in it.
+proof fn total_gains_shares(
+  before: Sketch,
+  after: Sketch,
+  update: Update,
+  group: [Node],
+  index: Size,
+  part: Part,
+) {
+  require has_no_repeats(group)
+  require every slot: Slot {
+    after.sum_at(slot) == (before.sum_at(slot) + share(update, before.plan, slot)) % prime
+  }
+
+  claim after.group_total(group, index, part) % prime
+    == (
+      before.group_total(group, index, part)
+        + share_in(group, update, before.plan, update.ends().0, index, part)
+        + share_in(group, update, before.plan, update.ends().1, index, part)
+    ) % prime
+
+  if group.last() is some(node) {
+    rest = group[..group.size - 1]
+    total_gains_shares(before, after, update, rest, index, part)
+    slot = Slot { node, index, part }
+    prove not is_in(rest, node)
+    prove after.sum_at(slot) == (before.sum_at(slot) + share(update, before.plan, slot)) % prime
+    prove after.group_total(group, index, part)
+      == after.group_total(rest, index, part) + after.sum_at(slot)
+    prove before.group_total(group, index, part)
+      == before.group_total(rest, index, part) + before.sum_at(slot)
+  }
 }
 
 fn sketch_of(plan: Plan, stream: [Update]) -> Sketch {

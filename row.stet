@@ -71,10 +71,22 @@ pub fn Row.merge(edit self, other: Row) {
 
 // Adds this row's cells for one round to `levels`, which has a cell for each level.
 pub fn Row.add_round_to(self, edit levels: List<Cell>, round: Size, rounds: Rounds) {
-  levels.grow_to(@cells.size.ceil_div(rounds), zero)
-  for at in round..@cells.size by rounds {
-    level = at / rounds
-    levels[level] = levels[level].plus(@cells[at])
+  require round < rounds
+  claim every level: Size {
+    cell_at(levels, level) == cell_at(old levels, level).plus(@at(level * rounds + round))
+  }
+
+  depth = (@cells.size + rounds - 1 - round) / rounds
+  prove every level: Size { (level < depth) == (level * rounds + round < @cells.size) }
+  levels.grow_to(depth, zero)
+  for level in 0..depth {
+    invariant levels.size >= depth
+    invariant every other: Size {
+      cell_at(levels, other) == cell_at(old levels, other)
+        .plus(if other < level { @at(other * rounds + round) } else { zero })
+    }
+
+    levels[level] = levels[level].plus(@cells[level * rounds + round])
   }
 }
 
@@ -89,7 +101,7 @@ fn trim(edit cells: List<Cell>) {
 // The cell at any index, including the zeros that aren't stored.
 pub spec fn Row.at(self, index: Int) -> Cell { cell_at(@cells, index) }
 
-spec fn cell_at(cells: [Cell], index: Int) -> Cell { cells.get(index) else zero }
+pub spec fn cell_at(cells: [Cell], index: Int) -> Cell { cells.get(index) else zero }
 
 pub spec fn is_chosen(index: Size, placement: u64, rounds: Rounds) -> Bool {
   index / rounds == edge.level(placement, index % rounds)

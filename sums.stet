@@ -2,22 +2,33 @@
 
 import ./cell { Cell }
 import ./connectivity { Update }
-import ./edge { Edge }
+import ./edge { Edge, Node }
 import ./field { prime }
 import ./plan { Plan }
-import ./row
+import ./row { Row }
 
 pub type Part = count | ids | fingerprints
 
 // Where one sum is: in which node's row, in which of its cells, and in which part of that.
 pub data Slot { node: Size, index: Size, part: Part }
 
-pub spec fn Slot.part_of(self, sums: Cell) -> Int {
-  match @part {
+pub spec fn Part.within(self, sums: Cell) -> Int {
+  match self {
     :count => sums.count
     :ids => sums.ids
     :fingerprints => sums.fingerprints
   }
+}
+
+// One of a node's sums, which is 0 if it isn't stored.
+pub spec fn sum_at(rows: [Row], node: Size, index: Int, part: Part) -> Int {
+  if node < rows.size { part.within(rows[node].at(index)) } else { 0 }
+}
+
+pub spec fn group_total(rows: [Row], group: [Node], index: Int, part: Part) -> Int {
+  claim result >= 0
+
+  group.sum(node => sum_at(rows, node, index, part))
 }
 
 pub spec fn has_known_nodes(update: Update, plan: Plan) -> Bool {
@@ -33,6 +44,6 @@ pub spec fn share(update: Update, plan: Plan, slot: Slot) -> Int {
   if not has_known_nodes(update, plan) or a == b or (slot.node != a and slot.node != b) { return 0 }
   changed = Edge { low: min(a, b), high: max(a, b) }
   if not row.is_chosen(slot.index, changed.placement(plan.seed), plan.rounds) { return 0 }
-  amount = slot.part_of(changed.cell(plan.seed))
+  amount = slot.part.within(changed.cell(plan.seed))
   if (update is :add(_, _)) == (slot.node == changed.low) { amount } else { prime - amount }
 }
