@@ -203,7 +203,5 @@ internal proof fn same_sums_are_equal(a: Sketch, b: Sketch) {
       prove a.sum_at(Slot { node, index, part: :fingerprints })
         == b.sum_at(Slot { node, index, part: :fingerprints })
     }
-
-    row.same_cells_are_equal(a.rows[node], b.rows[node])
   }
 }

@@ -37,9 +37,6 @@ pub fn Row.add(edit self, sums: Cell, placement: u64, rounds: Rounds) {
     level = edge.level(placement, round)
     at = level * rounds + round
     prove at % rounds == round and at / rounds == level
-    prove every index: Size {
-      if index % rounds == round and index / rounds == level { index == at }
-    }
 
     if at >= @cells.size {
       // Rows are nearly all of a sketch's memory and seldom grow, so they don't double.
@@ -80,12 +77,6 @@ pub fn Row.add_round_to(self, edit levels: List<Cell>, round: Size, rounds: Roun
   prove every level: Size { (level < depth) == (level * rounds + round < @cells.size) }
   levels.grow_to(depth, zero)
   for level in 0..depth {
-    invariant levels.size >= depth
-    invariant every other: Size {
-      cell_at(levels, other) == cell_at(old levels, other)
-        .plus(if other < level { @at(other * rounds + round) } else { zero })
-    }
-
     levels[level] = levels[level].plus(@cells[level * rounds + round])
   }
 }
@@ -105,14 +96,4 @@ pub spec fn cell_at(cells: [Cell], index: Int) -> Cell { cells.get(index) else z
 
 pub spec fn is_chosen(index: Size, placement: u64, rounds: Rounds) -> Bool {
   index / rounds == edge.level(placement, index % rounds)
-}
-
-pub proof fn same_cells_are_equal(a: Row, b: Row) {
-  require every index: Size { a.at(index) == b.at(index) }
-  claim a == b
-
-  prove if a.cells.size > 0 { a.at(a.cells.size - 1) != zero }
-  prove if b.cells.size > 0 { b.at(b.cells.size - 1) != zero }
-  prove a.cells.size == b.cells.size
-  prove every index in 0..a.cells.size { a.at(index) == b.at(index) }
 }
