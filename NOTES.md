@@ -18,3 +18,14 @@
 5. The forest has only edges of the graph, has no cycle, and spans exactly the pieces that are returned.
 6. A piece that may have an edge leaving it is marked unresolved, and never passed off as complete.
 7. Recovery goes wrong no more often than the stated chance.
+
+## Other rules that a user would notice
+- A loop from a node to itself is accepted, and changes nothing.
+- The nodes are numbered from 0, and their number is fixed by the plan. It can be up to 2^30, since an
+  edge's two numbers share one sum of 61 bits.
+- Counts are kept modulo 2^61 - 1, so an edge's count has to stay under 2^60.
+- Pieces are in order of their lowest nodes, and each lists its nodes in ascending order. A node with
+  no edges is a piece by itself.
+- Equal sketches give the same bytes and the same recovery, so trying again resolves nothing more.
+  That takes the stream again, with another seed or more rounds.
+- A node that's listed twice in `edge_leaving` counts once, and an empty group is closed.
