@@ -106,10 +106,21 @@ pub fn Sketch.apply(edit self, update: Update) fails UnknownNode {
 // Applies all the updates, or none if one has an unknown node. This uses every core, and is fastest
 // when each node has many updates. It takes about 50 bytes for each update while it runs.
 pub fn Sketch.apply_all(edit self, updates: [Update]) fails UnknownNode {
+  claim @plan == old @plan
+  claim fails == not updates.all(update => sums.has_known_nodes(update, @plan))
   claim if fails { identical(self, old self) }
+  claim if succeeds {
+    every slot: Slot {
+      @sum_at(slot) == ((old self).sum_at(slot) + sums.total(updates, @plan, slot)) % prime
+    }
+  }
 
   var pending = Batch.new()
-  for update in updates {
+  for at, update in updates {
+    invariant every slot: Slot {
+      pending.total(@plan, slot) == sums.total(updates[..at], @plan, slot)
+    }
+
     (a, b) = update.ends()
     changed = Edge.between(checked_node(a, @plan), checked_node(b, @plan)) else continue
     pending.push(changed, update is :add(_, _))

@@ -3,7 +3,7 @@
 import ./connectivity { Node, Plan, Sketch, Update, same_sums_are_equal }
 import ./field { prime }
 import ./plan { level_count }
-import ./sums { Part, Slot, has_known_nodes, share }
+import ./sums { Part, Slot, has_known_nodes, share, total }
 
 // Adding an edge and removing it restores any sketch, whichever node is named first.
 pub fn add_then_remove(edit sketch: Sketch, a: Int, b: Int, is_flipped: Bool) {
@@ -13,6 +13,55 @@ pub fn add_then_remove(edit sketch: Sketch, a: Int, b: Int, is_flipped: Bool) {
   sketch.add(a, b)
   if is_flipped { sketch.remove(b, a) } else { sketch.remove(a, b) }
   proof same_sums_are_equal(sketch, old sketch)
+}
+
+// A batch does just what its updates would do one at a time, to any sketch. So the other laws hold
+// however a stream is cut into batches.
+pub fn batch_or_one_at_a_time(before: Sketch, updates: [Update]) -> Bool {
+  claim fails == not updates.all(update => has_known_nodes(update, before.plan))
+  claim if succeeds { result }
+
+  var batched = copy before, one_at_a_time = copy before
+  batched.apply_all(updates)
+  apply_each(edit one_at_a_time, updates)
+
+  proof same_sums_are_equal(batched, one_at_a_time)
+  batched == one_at_a_time
+}
+
+// A batch is undone by a batch of the opposite updates, in any order.
+pub fn batch_then_undo(edit sketch: Sketch, updates: [Update], undoing: [Update]) {
+  proved require is_permutation(updates.map(opposite), undoing)
+  claim fails == not updates.all(update => has_known_nodes(update, sketch.plan))
+  claim sketch == old sketch
+
+  sketch.apply_all(updates)
+  prove updates.map(opposite).all(update => has_known_nodes(update, sketch.plan))
+  sketch.apply_all(undoing)
+  prove every slot: Slot { sketch.sum_at(slot) == (old sketch).sum_at(slot) } by {
+    opposites_cancel(updates, sketch.plan, slot)
+    prove total(undoing, sketch.plan, slot) == total(updates.map(opposite), sketch.plan, slot)
+  }
+
+  proof same_sums_are_equal(sketch, old sketch)
+}
+
+spec fn opposite(update: Update) -> Update {
+  match update {
+    :add(a, b) => :remove(a, b)
+    :remove(a, b) => :add(a, b)
+  }
+}
+
+proof fn opposites_cancel(updates: [Update], plan: Plan, slot: Slot) {
+  claim (total(updates, plan, slot) + total(updates.map(opposite), plan, slot)) % prime == 0
+
+  if updates.last() is some(update) {
+    rest = updates[..updates.size - 1]
+    opposites_cancel(rest, plan, slot)
+    prove updates.map(opposite) == rest.map(opposite) + [opposite(update)]
+    prove (share(update, plan, slot) + share(opposite(update), plan, slot)) % prime == 0
+  }
 }
 
 // The order of a stream doesn't matter.
@@ -138,13 +187,18 @@ fn sketch_of(plan: Plan, stream: [Update]) -> Sketch {
   }
 
   var sketch = Sketch(plan)
-  for update in stream { sketch.apply(update) }
-
+  apply_each(edit sketch, stream)
   sketch
 }
 
-spec fn total(stream: [Update], plan: Plan, slot: Slot) -> Int {
-  claim result >= 0
+fn apply_each(edit sketch: Sketch, stream: [Update]) {
+  claim sketch.plan == old sketch.plan
+  claim fails == not stream.all(update => has_known_nodes(update, sketch.plan))
+  claim if succeeds {
+    every slot: Slot {
+      sketch.sum_at(slot) == ((old sketch).sum_at(slot) + total(stream, sketch.plan, slot)) % prime
+    }
+  }
 
-  stream.sum(update => share(update, plan, slot))
+  for update in stream { sketch.apply(update) }
 }

@@ -41,9 +41,22 @@ pub spec fn share(update: Update, plan: Plan, slot: Slot) -> Int {
   claim result >= 0
 
   (a, b) = update.ends()
-  if not has_known_nodes(update, plan) or a == b or (slot.node != a and slot.node != b) { return 0 }
-  changed = Edge { low: min(a, b), high: max(a, b) }
+  if not has_known_nodes(update, plan) or a == b { return 0 }
+  edge_share(Edge { low: min(a, b), high: max(a, b) }, update is :add(_, _), plan, slot)
+}
+
+pub spec fn edge_share(changed: Edge, is_addition: Bool, plan: Plan, slot: Slot) -> Int {
+  claim result >= 0
+
+  if slot.node != changed.low and slot.node != changed.high { return 0 }
   if not row.is_chosen(slot.index, changed.placement(plan.seed), plan.rounds) { return 0 }
   amount = slot.part.within(changed.cell(plan.seed))
-  if (update is :add(_, _)) == (slot.node == changed.low) { amount } else { prime - amount }
+  if is_addition == (slot.node == changed.low) { amount } else { prime - amount }
+}
+
+// What a whole stream adds to one sum, modulo the prime.
+pub spec fn total(stream: [Update], plan: Plan, slot: Slot) -> Int {
+  claim result >= 0
+
+  stream.sum(update => share(update, plan, slot))
 }

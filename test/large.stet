@@ -42,7 +42,22 @@ fn check_hidden_bridge() {
   }
 }
 
+// A batch packs its nodes' numbers, so this has a path through nodes of up to 22 bits.
+fn check_high_nodes() {
+  size = (1 << 21) + 2
+  plan = Plan { node_count: size, seed: 7, rounds: 4 }
+  updates = List<Update>.filled_by(21, bit => :add((1 << bit) + 1, (2 << bit) + 1))
+  var batched = Sketch(plan), one_by_one = Sketch(plan)
+  batched.apply_all(updates)
+  for update in updates { one_by_one.apply(update) }
+  if batched != one_by_one { panic("a batch differs from its updates") }
+  if batched.edge_leaving([size - 1]) != :found(Edge { low: (1 << 20) + 1, high: size - 1 }) {
+    panic("the last node's edge is lost")
+  }
+}
+
 fn main() {
+  check_high_nodes()
   check_cut_ring()
   check_hidden_bridge()
 }
