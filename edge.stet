@@ -5,7 +5,7 @@
 import siphash
 import splitmix
 import ./cell { Cell }
-import ./field
+import ./field { prime }
 import ./plan { Plan, level_count, max_nodes, node_bits }
 
 pub type Node = Int where 0 <= it < max_nodes
@@ -37,15 +37,24 @@ fn Edge.id(self) -> field.Residue { (@low << node_bits) + @high }
 // The sums of one copy of this edge, as its low node holds them. Its high node holds their
 // negation.
 internal fn Edge.cell(self, seed: u64) -> Cell {
-  fingerprint = Int(@hash(seed, :fingerprint) % u64(field.prime))
+  fingerprint = Int(@hash(seed, :fingerprint) % u64(prime))
   Cell { count: 1, ids: @id(), fingerprints: fingerprint }
 }
 
 // Returns the edge that `sums` holds, if it holds some number of copies of just one. Dividing by
 // the count gives that edge's id, and if there are several edges, the fingerprint won't agree.
 pub fn sole_edge(sums: Cell, seed: u64) -> Edge? {
+  claim every edge: Edge { (result == edge) == is_multiple_of(sums, edge, seed) }
+
   if sums.count == 0 { return none }
-  id = field.multiply(sums.ids, field.inverse(sums.count))
+  reciprocal = field.inverse(sums.count)
+  id = field.multiply(sums.ids, reciprocal)
+  prove every edge: Edge {
+    (sums.count * edge.id() % prime == sums.ids) == (edge.id() == id)
+  } by {
+    field.division_undoes(sums.count, reciprocal, edge.id(), sums.ids)
+  }
+
   low = id >> node_bits
   high = id & (max_nodes - 1)
   if low >= high { return none }
@@ -53,6 +62,21 @@ pub fn sole_edge(sums: Cell, seed: u64) -> Edge? {
   found = Edge { low, high }
   expected = field.multiply(sums.count, found.cell(seed).fingerprints)
   if sums.fingerprints == expected { found } else { none }
+}
+
+// Whether all three sums are exactly those of one or more copies of `edge`.
+pub spec fn is_multiple_of(sums: Cell, edge: Edge, seed: u64) -> Bool {
+  one = edge.cell(seed)
+  sums.count != 0
+    and sums.ids == sums.count * one.ids % prime
+    and sums.fingerprints == sums.count * one.fingerprints % prime
+}
+
+// Whatever the count and the ids, at most one sum of fingerprints passes for an edge. That's what
+// makes a false edge as unlikely as the plan says.
+pub proof fn only_one_fingerprint_passes(a: Cell, b: Cell, seed: u64) {
+  require a.count == b.count and a.ids == b.ids
+  claim if sole_edge(a, seed) returns some(_) and sole_edge(b, seed) returns some(_) { a == b }
 }
 
 // The random number that all of this edge's levels are drawn from.

@@ -28,6 +28,16 @@ test "two edges aren't mistaken for the one between them" (seed: u64) {
   expect sole_edge(sums, seed) is none
 }
 
+test "every bit of a fingerprint has to agree" (edge: Edge, seed: u64) {
+  sums = edge.cell(seed)
+  for bit in 0..61 {
+    for offset in [1 << bit, field.negate(1 << bit)] {
+      fingerprints = field.add(sums.fingerprints, offset)
+      expect sole_edge(Cell { ..sums, fingerprints }, seed) is none
+    }
+  }
+}
+
 test "the deepest level is the last" { expect level(0, 0) == level_count - 1 }
 
 // Whether `count` of `trials` is within five standard deviations of what `chance` predicts.

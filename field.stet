@@ -22,23 +22,62 @@ pub fn negate(a: Residue) -> Residue {
   if a == 0 { 0 } else { prime - a }
 }
 
-pub fn multiply(a: Residue, b: Residue) -> Residue { Int(i128(a) * i128(b) % prime) }
+pub fn multiply(a: Residue, b: Residue) -> Residue {
+  claim result == a * b % prime
+
+  Int(i128(a) * i128(b) % prime)
+}
 
 // Returns the number that gives 1 when it's multiplied by `a`. This is Euclid's algorithm, which
 // takes only a few steps on the small counts, of either sign, that sketches mostly hold.
 pub fn inverse(a: Residue) -> Residue {
   require a != 0
+  claim a * result % prime == 1
 
   var larger = prime, smaller: Int = a, larger_factor = 0, smaller_factor = 1
+  spec var larger_primes = 1
+  spec var smaller_primes = 0
   while smaller > 0 {
     decreases smaller
+    invariant larger == larger_factor * a + larger_primes * prime
+    invariant smaller == smaller_factor * a + smaller_primes * prime
 
     quotient = larger / smaller
     (larger, smaller) = (smaller, larger % smaller)
     (larger_factor, smaller_factor) = (smaller_factor, larger_factor - quotient * smaller_factor)
+    spec next_primes = larger_primes - quotient * smaller_primes
+    spec larger_primes = smaller_primes
+    spec smaller_primes = next_primes
   }
 
+  // That 2^61 - 1 is prime is well known, but isn't proved here.
+  if larger != 1 {
+    panic("a prime has no factor in common with a smaller number")
+  }
+
+  prove a * larger_factor.floor_mod(prime)
+    == 1 - (larger_primes + a * larger_factor.floor_div(prime)) * prime
   larger_factor.floor_mod(prime)
+}
+
+// Dividing by a number is the one way to undo multiplying by it.
+pub proof fn division_undoes(factor: Residue, reciprocal: Residue, a: Residue, product: Residue) {
+  require factor * reciprocal % prime == 1
+  claim (factor * a % prime == product) == (product * reciprocal % prime == a)
+
+  k = factor * reciprocal / prime
+  prove factor * reciprocal == 1 + k * prime
+  if factor * a % prime == product {
+    q = factor * a / prime
+    prove product == factor * a - q * prime
+    prove product * reciprocal == a + (a * k - q * reciprocal) * prime
+  }
+
+  if product * reciprocal % prime == a {
+    q = product * reciprocal / prime
+    prove a == product * reciprocal - q * prime
+    prove factor * a == product + (product * k - q * factor) * prime
+  }
 }
 
 // Returns the number nearest to zero that `a` stands for.
