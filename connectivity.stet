@@ -150,9 +150,16 @@ pub fn Sketch.merge(edit self, other: Sketch) fails Mismatch {
 // A node that's listed twice counts once. The chance of :unresolved is under 0.21 ^ plan.rounds, if
 // the group doesn't depend on the seed and no edge's count is below zero.
 pub fn Sketch.edge_leaving(self, group: [Int]) -> Outgoing fails UnknownNode {
-  members = Set.of(group.map(node => checked_node(node, @plan)))
+  claim fails == not group.all(node => 0 <= node < @plan.node_count)
+  claim if succeeds {
+    if members_of(group, @plan) returns members { @is_answer(members.keys(), result) }
+  }
+
+  members = members_of(group, @plan)
   nodes = members.keys()
   for round in 0..@plan.rounds {
+    invariant every earlier in 0..round { @is_miss(nodes, earlier) }
+
     cut = @cut(nodes, round)
     if cut.is_empty() { return :closed }
     for crossing in cut.decode(@plan, node => members.has(node)) {
@@ -161,6 +168,15 @@ pub fn Sketch.edge_leaving(self, group: [Int]) -> Outgoing fails UnknownNode {
   }
 
   :unresolved
+}
+
+fn members_of(group: [Int], plan: Plan) -> Set<Node> fails UnknownNode {
+  claim fails == not group.all(node => 0 <= node < plan.node_count)
+  claim if succeeds {
+    every node: Node { result.has(node) == group.has(node) }
+  }
+
+  Set.of(group.map(node => checked_node(node, plan)))
 }
 
 // Returns a spanning forest and the connected pieces. The sketch can go on taking updates.
@@ -192,6 +208,22 @@ internal fn Sketch.cut(self, group: [Node], round: Size) -> Cut {
   require round < @plan.rounds
 
   Cut.of(@plan, @rows, group, round)
+}
+
+// What each answer says of a group's sums. It's only unresolved if all the plan's rounds miss.
+spec fn Sketch.is_answer(self, group: [Node], answer: Outgoing) -> Bool {
+  match answer {
+    :found(found) => any round in 0..@plan.rounds {
+      sums.reveals(@plan, @rows, group, round, found)
+    }
+    :closed => any round in 0..@plan.rounds { sums.is_empty(@plan, @rows, group, round) }
+    :unresolved => every round in 0..@plan.rounds { @is_miss(group, round) }
+  }
+}
+
+spec fn Sketch.is_miss(self, group: [Node], round: Size) -> Bool {
+  not sums.is_empty(@plan, @rows, group, round)
+    and every leaving: Edge { not sums.reveals(@plan, @rows, group, round, leaving) }
 }
 
 internal spec fn Sketch.group_total(self, group: [Node], index: Int, part: sums.Part) -> Int {

@@ -23,6 +23,10 @@ pub fn Cut.of(plan: Plan, rows: [Row], group: [Node], round: Size) -> Cut {
     }
   }
 
+  claim every level: Size {
+    result.at(level) == sums.group_cell(plan, rows, group, round, level)
+  }
+
   var levels = List<Cell>()
   for at, node in group {
     invariant every level: Size {
@@ -38,7 +42,12 @@ pub fn Cut.of(plan: Plan, rows: [Row], group: [Node], round: Size) -> Cut {
   Cut { levels }
 }
 
-pub fn Cut.is_empty(self) -> Bool { @levels.all(level => level == zero) }
+pub fn Cut.is_empty(self) -> Bool {
+  claim result == every level: Size { @at(level) == zero }
+
+  prove every level in 0..@levels.size { @at(level) == @levels[level] }
+  @levels.all(level => level == zero)
+}
 
 // Returns the edges that are alone on their levels.
 pub fn Cut.decode(self, plan: Plan, is_member: pure fn(Node) -> Bool) -> List<Crossing> {
@@ -47,6 +56,22 @@ pub fn Cut.decode(self, plan: Plan, is_member: pure fn(Node) -> Bool) -> List<Cr
       and is_member(crossing.edge.low) != is_member(crossing.edge.high)
   }
 
+  claim every crossing in result {
+    crossing.count != 0
+      and if crossing.count > 0 {
+        @shows(crossing.edge, is_member(crossing.edge.low), plan.seed)
+      }
+  }
+
+  claim every leaving: Edge {
+    if leaving.high < plan.node_count
+        and is_member(leaving.low) != is_member(leaving.high)
+        and @shows(leaving, is_member(leaving.low), plan.seed) {
+      any crossing in result { crossing.edge == leaving and crossing.count > 0 }
+    }
+  }
+
+  prove every level in 0..@levels.size { @at(level) == @levels[level] }
   @levels.filter_map(level => {
     found = try edge.sole_edge(level, plan.seed)
 
@@ -58,6 +83,10 @@ pub fn Cut.decode(self, plan: Plan, is_member: pure fn(Node) -> Bool) -> List<Cr
     count = field.signed(level.count)
     Crossing { edge: found, count: if is_member(found.low) { count } else { -count } }
   })
+}
+
+pub spec fn Cut.shows(self, crossing: Edge, has_low_node: Bool, seed: u64) -> Bool {
+  any level: Size { sums.shows(@at(level), crossing, has_low_node, seed) }
 }
 
 pub spec fn Cut.at(self, level: Size) -> Cell { row.cell_at(@levels, level) }

@@ -78,7 +78,7 @@ fn Search.merge_groups(edit self, plan: Plan, rows: [Row], round: Size) {
     cut = Cut.of(plan, rows, group, round)
     if cut.is_empty() { continue }
     @open_nodes.extend(group)
-    for crossing in cut.decode(plan, node => labels[node] == label) {
+    for crossing in cut.decode(plan, node => labels.get(node) == label) {
       if crossing.count < 0 {
         _ = @over_removed.add(crossing.edge)
       } else if @groups.union(crossing.edge.low, crossing.edge.high) {

@@ -31,6 +31,43 @@ pub spec fn group_total(rows: [Row], group: [Node], index: Int, part: Part) -> I
   group.sum(node => sum_at(rows, node, index, part))
 }
 
+// The sum of a group's cells on one level of one round.
+pub spec fn group_cell(plan: Plan, rows: [Row], group: [Node], round: Size, level: Size) -> Cell {
+  index = level * plan.rounds + round
+  Cell {
+    count: group_total(rows, group, index, :count) % prime,
+    ids: group_total(rows, group, index, :ids) % prime,
+    fingerprints: group_total(rows, group, index, :fingerprints) % prime,
+  }
+}
+
+// Whether a group's counts, ids and fingerprints all add up to zero, on every level of one round.
+pub spec fn is_empty(plan: Plan, rows: [Row], group: [Node], round: Size) -> Bool {
+  every level: Size {
+    group_cell(plan, rows, group, round, level) == Cell { count: 0, ids: 0, fingerprints: 0 }
+  }
+}
+
+// Whether `crossing` leaves a group, and is alone on some level of the group's sums for one round.
+pub spec fn reveals(plan: Plan, rows: [Row], group: [Node], round: Size, crossing: Edge) -> Bool {
+  crossing.high < plan.node_count
+    and group.has(crossing.low) != group.has(crossing.high)
+    and any level: Size {
+      shows(
+        group_cell(plan, rows, group, round, level),
+        crossing,
+        group.has(crossing.low),
+        plan.seed,
+      )
+    }
+}
+
+// Whether one of a group's cells is just what it would be if its only edge were `crossing`, with
+// more additions than removals. A high node holds the negation, so there the count is negative.
+pub spec fn shows(sums: Cell, crossing: Edge, has_low_node: Bool, seed: u64) -> Bool {
+  edge.is_multiple_of(sums, crossing, seed) and (sums.count <= prime / 2) == has_low_node
+}
+
 pub spec fn has_known_nodes(update: Update, plan: Plan) -> Bool {
   (a, b) = update.ends()
   0 <= a < plan.node_count and 0 <= b < plan.node_count

@@ -46,6 +46,15 @@ test "a group is unresolved when its two edges share a level, which they do 5 ti
   expect 440 <= unresolved <= 560  // That's 500, give or take three standard deviations.
 }
 
+// For about one seed in 80 these four share a level, where only their fingerprints don't cancel.
+test "a group isn't closed when its edges cancel in their counts and ids" {
+  for seed in 0..1000 {
+    var sketch = Sketch(Plan { node_count: 7, seed: u64(seed), rounds: 1 })
+    sketch.apply_all([:add(1, 4), :add(1, 6), :add(0, 5), :add(2, 5)])
+    expect sketch.edge_leaving([1, 5]) != :closed
+  }
+}
+
 test "a group with an unknown node is refused" {
   expect Sketch(Plan(4, 7)).edge_leaving([0, 4]) fails UnknownNode { node: 4, node_count: 4 }
 }

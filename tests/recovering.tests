@@ -93,6 +93,17 @@ test "any stream is recovered truthfully, even with too few rounds" (seed: u64, 
   expect_truthful(sketch_of(plan, steps).recover(), edge_counts(steps))
 }
 
+// Removals join nothing, so 1 and 5 stay apart from the rest. For about one seed in 80 the four
+// removals share a level, where only their fingerprints don't cancel.
+test "a piece isn't resolved when its edges cancel in their counts and ids" {
+  removals = [(1, 4), (1, 6), (0, 5), (2, 5)].map(((a, b)) => Step { a, b, is_removal: true })
+  steps = removals + [Step { a: 1, b: 5, is_removal: false }]
+  for seed in 0..1000 {
+    plan = Plan { node_count, seed: u64(seed), rounds: 1 }
+    expect_truthful(sketch_of(plan, steps).recover(), edge_counts(steps))
+  }
+}
+
 test "one round leaves a ring unresolved for some seeds, and says so" {
   ring = List.filled_by(node_count, a => Step { a, b: (a + 1) % node_count, is_removal: false })
   var incomplete = 0

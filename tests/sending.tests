@@ -88,6 +88,21 @@ test "a forged edge that doesn't leave its group isn't followed" {
   expect recovery.forest.is_empty() and not recovery.is_complete()
 }
 
+test "any one sum that isn't zero leaves its node unresolved" {
+  nothing = ForgedCell { count: 0, ids: 0, fingerprints: 0 }
+  stray = match each(0..3) {
+    0 => ForgedCell { ..nothing, count: 1 }
+    1 => ForgedCell { ..nothing, ids: 1 }
+    else => ForgedCell { ..nothing, fingerprints: 1 }
+  }
+
+  row = ForgedRow { cells: List.filled(each(0, 1, 20, 65), nothing) + [stray] }
+  forged = Forged { plan: Plan { node_count: 1, seed: 7, rounds: 1 }, rows: [row] }
+  sketch = Sketch.from_bytes(forged.sent())
+  expect sketch.edge_leaving([0]) == :unresolved
+  expect not sketch.recover().is_complete()
+}
+
 test "a forged edge to an unknown node isn't followed" {
   var forged = forged_sample()
   _ = forged.rows.pop()
