@@ -1,11 +1,13 @@
 // Recovers the connected pieces by Borůvka's method: in each round, every group of nodes merges
 // along the outgoing edges that its sketches reveal.
 
-import graph { UnionFind }
 import ./cut { Cut }
 import ./edge { Edge, Node, UnknownNode, checked_node }
-import ./plan { Plan }
+import ./forest { Forest }
+import ./paths { has_no_cycle, has_path }
+import ./plan { Plan, max_nodes }
 import ./row { Row }
+import ./sums
 
 // Nodes that are connected to each other, in ascending order. If it's resolved, no edge leaves it.
 // If it isn't, some edge does, but couldn't be decoded, so it may be just part of a larger piece.
@@ -22,17 +24,64 @@ pub type Recovery {
   pub readonly over_removed: List<Edge>,  // Edges seen to have more removals than additions.
   piece_indexes: List<Size>,
 }
+  claim has_no_cycle(@forest)
+  claim every link in @forest { link.high < @plan.node_count }
+  claim @piece_indexes.size == @plan.node_count and is_partition(@pieces, @piece_indexes)
+  claim are_in_order(@pieces)
+  // Two nodes are in the same piece exactly when the forest has a path between them.
+  claim every a, first in @piece_indexes {
+    every b, second in @piece_indexes { (first == second) == has_path(@forest, a, b) }
+  }
+
+// Each node is in just the piece that its index names.
+spec fn is_partition(pieces: [Piece], piece_indexes: [Size]) -> Bool {
+  has_all = every node, index in piece_indexes { index < pieces.size and pieces[index].has(node) }
+  has_no_others = every index, piece in pieces {
+    every node in piece.nodes { piece_indexes.get(node) == index }
+  }
+
+  has_all and has_no_others
+}
+
+// No piece is empty or has a node twice, and both the pieces and their nodes are in order.
+spec fn are_in_order(pieces: [Piece]) -> Bool {
+  every index, piece in pieces {
+    piece.nodes.size > 0
+      and piece.nodes.sorted((a, b) => a <= b)
+      and every earlier in pieces[..index] {
+        earlier.nodes.first() is some(node) and node < piece.nodes[0]
+      }
+  }
+}
+
+spec fn Piece.has(self, node: Int) -> Bool {
+  any member in @nodes { member == node }
+}
 
 // Whether every piece is resolved, so that these are exactly the graph's connected pieces.
 pub fn Recovery.is_complete(self) -> Bool { @pieces.all(piece => piece.is_resolved) }
 
 // The position in `pieces` of the one that has this node.
 pub fn Recovery.piece_index(self, node: Int) -> Size fails UnknownNode {
+  claim fails == not (0 <= node < @plan.node_count)
+  claim if succeeds {
+    result < @pieces.size and every index, piece in @pieces { piece.has(node) == (index == result) }
+  }
+
   @piece_indexes[checked_node(node, @plan)]
 }
 
 // Whether there's a path between two nodes. It's unknown if they're in two unresolved pieces.
 pub fn Recovery.connection(self, a: Int, b: Int) -> Connection fails UnknownNode {
+  claim fails == not (0 <= a < @plan.node_count and 0 <= b < @plan.node_count)
+  claim if succeeds { (result == :connected) == has_path(@forest, a, b) }
+
+  // They're separate exactly when some resolved piece has one of them and not the other.
+  claim if succeeds {
+    (result == :separate)
+      == any piece in @pieces { piece.is_resolved and piece.has(a) != piece.has(b) }
+  }
+
   first = @piece_index(a)
   second = @piece_index(b)
   if first == second { return :connected }
@@ -40,38 +89,77 @@ pub fn Recovery.connection(self, a: Int, b: Int) -> Connection fails UnknownNode
 }
 
 pub fn recover(plan: Plan, rows: [Row]) -> Recovery {
+  claim result.plan == plan
+  claim every piece in result.pieces {
+    piece.is_resolved == sums.is_empty(plan, rows, piece.nodes, 0)
+  }
+
   var search = Search { open_nodes: all_nodes(plan) }
 
   // The groups depend on the levels of the rounds so far, so each round needs cells of its own.
   for round in 0..plan.rounds {
+    invariant every link in search.forest.edges { link.high < plan.node_count }
+
     if search.open_nodes.is_empty() { break }
     search.merge_groups(plan, rows, round)
   }
 
-  labels = search.groups.labels(plan.node_count)
-  var pieces = List<Piece>(), piece_indexes = List<Size>.filled(plan.node_count, 0)
-  for _, nodes in all_nodes(plan).group_by(node => labels[node]) {
-    for node in nodes { piece_indexes[node] = pieces.size }
+  var (pieces, piece_indexes) = unresolved_pieces(search.forest.labels(plan.node_count))
 
-    // Whether a cut is empty doesn't depend on its levels, so any round will do.
-    pieces.push(Piece { nodes, is_resolved: Cut.of(plan, rows, nodes, 0).is_empty() })
+  // Whether a cut is empty doesn't depend on its levels, so any round will do.
+  for edit piece in pieces {
+    piece.is_resolved = Cut.of(plan, rows, piece.nodes, 0).is_empty()
   }
 
   over_removed = search.over_removed.keys()
-  Recovery { plan, forest: search.forest, pieces, over_removed, piece_indexes }
+  Recovery { plan, forest: search.forest.edges, pieces, over_removed, piece_indexes }
+}
+
+// Gathers the nodes that have the same label, and returns the position of each node's piece too.
+fn unresolved_pieces(labels: [Size]) -> (List<Piece>, List<Size>) {
+  proved require labels.size <= max_nodes
+  proved require every node, label in labels { label <= node and labels[label] == label }
+  claim result.1.size == labels.size and is_partition(result.0, result.1)
+  claim are_in_order(result.0)
+  claim every a, first in result.1 {
+    every b, second in result.1 { (first == second) == (labels[a] == labels[b]) }
+  }
+
+  var pieces = List<Piece>(), piece_indexes = List<Size>()
+  for node, label in labels {
+    invariant piece_indexes.size == node and is_partition(pieces, piece_indexes)
+    invariant are_in_order(pieces)
+    invariant every a, first in piece_indexes {
+      every b, second in piece_indexes { (first == second) == (labels[a] == labels[b]) }
+    }
+
+    if label == node {
+      piece_indexes.push(pieces.size)
+      pieces.push(Piece { nodes: [node], is_resolved: false })
+    } else {
+      index = piece_indexes[label]
+      piece_indexes.push(index)
+      pieces[index].nodes.push(node)
+    }
+  }
+
+  (pieces, piece_indexes)
 }
 
 fn all_nodes(plan: Plan) -> List<Node> { List<Node>.filled_by(plan.node_count, node => node) }
 
 type Search {
-  open_nodes: List<Node>,  // Those whose groups may still have an outgoing edge.
-  groups: UnionFind = UnionFind.new(),
-  forest: List<Edge> = [],
+  open_nodes: List<Node>,         // Those whose groups may still have an outgoing edge.
+  forest: Forest = Forest.new(),  // Its trees are the groups.
   over_removed: Set<Edge> = Set(),
 }
 
 fn Search.merge_groups(edit self, plan: Plan, rows: [Row], round: Size) {
-  labels = @groups.labels(plan.node_count)
+  claim if every link in old @forest.edges { link.high < plan.node_count } {
+    every link in @forest.edges { link.high < plan.node_count }
+  }
+
+  labels = @forest.labels(plan.node_count)
   open_groups = @open_nodes.group_by(node => labels[node])
   @open_nodes.clear()
   for label, group in open_groups {
@@ -81,8 +169,8 @@ fn Search.merge_groups(edit self, plan: Plan, rows: [Row], round: Size) {
     for crossing in cut.decode(plan, node => labels.get(node) == label) {
       if crossing.count < 0 {
         _ = @over_removed.add(crossing.edge)
-      } else if @groups.union(crossing.edge.low, crossing.edge.high) {
-        @forest.push(crossing.edge)
+      } else {
+        @forest.join(crossing.edge)
       }
     }
   }

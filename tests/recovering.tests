@@ -1,4 +1,5 @@
-import connectivity { Edge, Piece, Plan, Recovery, Sketch, UnknownNode }
+import connectivity { Edge, Piece, Plan, Recovery, Sketch, UnknownNode, Update }
+import random
 import ./model { edge_counts, edges_where, leaves, lowest_reachable }
 import ./streams { Step, node_count, sketch_of, small_plan }
 
@@ -33,6 +34,8 @@ test "an edge that's removed but never added joins nothing, and is reported" {
   ]
 
   expect recovery.connection(0, 2) == :unknown and recovery.connection(0, 3) == :separate
+  expect recovery.connection(2, 0) == :unknown and recovery.connection(3, 0) == :separate
+  expect recovery.connection(0, 1) == :connected
 }
 
 test "an edge is found however many times it was added" {
@@ -70,7 +73,12 @@ fn expect_truthful(recovery: Recovery, counts: Map<Edge, Int>) {
       match recovery.connection(a, b) {
         :connected => expect truth[a] == truth[b]
         :separate => expect truth[a] != truth[b]
-        :unknown => expect not recovery.is_complete()
+        :unknown => {
+          expect not recovery.is_complete()
+          for node in [a, b] {
+            expect not recovery.pieces[recovery.piece_index(node)].is_resolved
+          }
+        }
       }
     }
   }
@@ -91,6 +99,25 @@ test "a stream that only removes what's there is recovered in full" (seed: u64, 
 test "any stream is recovered truthfully, even with too few rounds" (seed: u64, steps: List<Step>) {
   plan = Plan { node_count, seed, rounds: each(1, 2, 20) }
   expect_truthful(sketch_of(plan, steps).recover(), edge_counts(steps))
+}
+
+test "a larger graph is recovered truthfully from batches at two sites" (seed: u64) {
+  var rng = random.new(seed), counts = Map<Edge, Int>(), updates = List<Update>()
+  size = 20 + rng.below(60)
+  for _ in 0..rng.below(2 * size) {
+    high = 1 + rng.below(size - 1)
+    low = rng.below(high)
+    is_removal = rng.chance(0.05)
+    counts.get_or_insert(Edge { low, high }, 0) += if is_removal { -1 } else { 1 }
+    updates.push(if is_removal { :remove(high, low) } else { :add(low, high) })
+  }
+
+  plan = Plan { node_count: size, seed, rounds: each(1, 3, 30) }
+  var here = Sketch(plan), there = Sketch(plan)
+  here.apply_all(updates[..updates.size / 2])
+  there.apply_all(updates[updates.size / 2..])
+  here.merge(there)
+  expect_truthful(here.recover(), counts)
 }
 
 // Removals join nothing, so 1 and 5 stay apart from the rest. For about one seed in 80 the four
