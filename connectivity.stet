@@ -152,17 +152,16 @@ pub fn Sketch.merge(edit self, other: Sketch) fails Mismatch {
 pub fn Sketch.edge_leaving(self, group: [Int]) -> Outgoing fails UnknownNode {
   claim fails == not group.all(node => 0 <= node < @plan.node_count)
   claim if succeeds {
-    if members_of(group, @plan) returns members { @is_answer(members.keys(), result) }
+    if distinct_nodes(group, @plan) returns nodes { @is_answer(nodes, result) }
   }
 
-  members = members_of(group, @plan)
-  nodes = members.keys()
+  nodes = distinct_nodes(group, @plan)
   for round in 0..@plan.rounds {
-    invariant every earlier in 0..round { @is_miss(nodes, earlier) }
+    invariant every earlier in 0..round { sums.is_miss(@plan, @rows, nodes, earlier) }
 
     cut = @cut(nodes, round)
     if cut.is_empty() { return :closed }
-    for crossing in cut.decode(@plan, node => members.has(node)) {
+    for crossing in cut.decode(@plan, nodes) {
       if crossing.count > 0 { return :found(crossing.edge) }
     }
   }
@@ -170,13 +169,15 @@ pub fn Sketch.edge_leaving(self, group: [Int]) -> Outgoing fails UnknownNode {
   :unresolved
 }
 
-fn members_of(group: [Int], plan: Plan) -> Set<Node> fails UnknownNode {
+fn distinct_nodes(group: [Int], plan: Plan) -> List<Node> fails UnknownNode {
   claim fails == not group.all(node => 0 <= node < plan.node_count)
   claim if succeeds {
     every node: Node { result.has(node) == group.has(node) }
   }
 
-  Set.of(group.map(node => checked_node(node, plan)))
+  claim if succeeds { result.all_distinct(node => node) }
+
+  Set.of(group.map(node => checked_node(node, plan))).keys()
 }
 
 // Returns a spanning forest and the connected pieces. The sketch can go on taking updates.
@@ -217,13 +218,8 @@ spec fn Sketch.is_answer(self, group: [Node], answer: Outgoing) -> Bool {
       sums.reveals(@plan, @rows, group, round, found)
     }
     :closed => any round in 0..@plan.rounds { sums.is_empty(@plan, @rows, group, round) }
-    :unresolved => every round in 0..@plan.rounds { @is_miss(group, round) }
+    :unresolved => every round in 0..@plan.rounds { sums.is_miss(@plan, @rows, group, round) }
   }
-}
-
-spec fn Sketch.is_miss(self, group: [Node], round: Size) -> Bool {
-  not sums.is_empty(@plan, @rows, group, round)
-    and every leaving: Edge { not sums.reveals(@plan, @rows, group, round, leaving) }
 }
 
 internal spec fn Sketch.group_total(self, group: [Node], index: Int, part: sums.Part) -> Int {

@@ -49,24 +49,25 @@ pub fn Cut.is_empty(self) -> Bool {
   @levels.all(level => level == zero)
 }
 
-// Returns the edges that are alone on their levels.
-pub fn Cut.decode(self, plan: Plan, is_member: pure fn(Node) -> Bool) -> List<Crossing> {
+// Returns the edges that are alone on their levels. Searching `group` for the few that there are
+// costs less than adding it up did.
+pub fn Cut.decode(self, plan: Plan, group: [Node]) -> List<Crossing> {
   claim every crossing in result {
     crossing.edge.high < plan.node_count
-      and is_member(crossing.edge.low) != is_member(crossing.edge.high)
+      and group.has(crossing.edge.low) != group.has(crossing.edge.high)
   }
 
   claim every crossing in result {
     crossing.count != 0
       and if crossing.count > 0 {
-        @shows(crossing.edge, is_member(crossing.edge.low), plan.seed)
+        @shows(crossing.edge, group.has(crossing.edge.low), plan.seed)
       }
   }
 
   claim every leaving: Edge {
     if leaving.high < plan.node_count
-        and is_member(leaving.low) != is_member(leaving.high)
-        and @shows(leaving, is_member(leaving.low), plan.seed) {
+        and group.has(leaving.low) != group.has(leaving.high)
+        and @shows(leaving, group.has(leaving.low), plan.seed) {
       any crossing in result { crossing.edge == leaving and crossing.count > 0 }
     }
   }
@@ -76,12 +77,12 @@ pub fn Cut.decode(self, plan: Plan, is_member: pure fn(Node) -> Bool) -> List<Cr
     found = try edge.sole_edge(level, plan.seed)
 
     // Only a collision of fingerprints or a forged sketch can give an edge that isn't in the cut.
-    if found.high >= plan.node_count or is_member(found.low) == is_member(found.high) {
+    if found.high >= plan.node_count or group.has(found.low) == group.has(found.high) {
       return none
     }
 
     count = field.signed(level.count)
-    Crossing { edge: found, count: if is_member(found.low) { count } else { -count } }
+    Crossing { edge: found, count: if group.has(found.low) { count } else { -count } }
   })
 }
 

@@ -1,12 +1,11 @@
-// Recovers the connected pieces by Borůvka's method: in each round, every group of nodes merges
-// along the outgoing edges that its sketches reveal.
+// The forest and the connected pieces that are recovered from a sketch.
 
 import ./cut { Cut }
 import ./edge { Edge, Node, UnknownNode, checked_node }
-import ./forest { Forest }
 import ./paths { has_no_cycle, has_path }
 import ./plan { Plan, max_nodes }
 import ./row { Row }
+import ./search { Search }
 import ./sums
 
 // Nodes that are connected to each other, in ascending order. If it's resolved, no edge leaves it.
@@ -94,21 +93,26 @@ pub fn recover(plan: Plan, rows: [Row]) -> Recovery {
     piece.is_resolved == sums.is_empty(plan, rows, piece.nodes, 0)
   }
 
-  var search = Search { open_nodes: all_nodes(plan) }
+  claim every link in result.forest { sums.is_ever_revealed(plan, rows, link) }
 
-  // The groups depend on the levels of the rounds so far, so each round needs cells of its own.
-  for round in 0..plan.rounds {
-    invariant every link in search.forest.edges { link.high < plan.node_count }
-
-    if search.open_nodes.is_empty() { break }
-    search.merge_groups(plan, rows, round)
+  // A node is never left by itself while a round that wasn't tried could have joined it.
+  claim every piece in result.pieces {
+    if piece.nodes.size == 1 { sums.finds_nothing(plan, rows, piece.nodes, plan.rounds) }
   }
 
+  search = Search.run(plan, rows)
   var (pieces, piece_indexes) = unresolved_pieces(search.forest.labels(plan.node_count))
 
   // Whether a cut is empty doesn't depend on its levels, so any round will do.
   for edit piece in pieces {
     piece.is_resolved = Cut.of(plan, rows, piece.nodes, 0).is_empty()
+  }
+
+  proof paths.edges_are_paths(search.forest.edges)
+  prove every piece in pieces {
+    if piece.nodes.size == 1 {
+      paths.is_alone(search.forest.edges, piece.nodes[0]) and piece.nodes == [piece.nodes[0]]
+    }
   }
 
   over_removed = search.over_removed.keys()
@@ -144,34 +148,4 @@ fn unresolved_pieces(labels: [Size]) -> (List<Piece>, List<Size>) {
   }
 
   (pieces, piece_indexes)
-}
-
-fn all_nodes(plan: Plan) -> List<Node> { List<Node>.filled_by(plan.node_count, node => node) }
-
-type Search {
-  open_nodes: List<Node>,         // Those whose groups may still have an outgoing edge.
-  forest: Forest = Forest.new(),  // Its trees are the groups.
-  over_removed: Set<Edge> = Set(),
-}
-
-fn Search.merge_groups(edit self, plan: Plan, rows: [Row], round: Size) {
-  claim if every link in old @forest.edges { link.high < plan.node_count } {
-    every link in @forest.edges { link.high < plan.node_count }
-  }
-
-  labels = @forest.labels(plan.node_count)
-  open_groups = @open_nodes.group_by(node => labels[node])
-  @open_nodes.clear()
-  for label, group in open_groups {
-    cut = Cut.of(plan, rows, group, round)
-    if cut.is_empty() { continue }
-    @open_nodes.extend(group)
-    for crossing in cut.decode(plan, node => labels.get(node) == label) {
-      if crossing.count < 0 {
-        _ = @over_removed.add(crossing.edge)
-      } else {
-        @forest.join(crossing.edge)
-      }
-    }
-  }
 }

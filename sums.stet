@@ -62,6 +62,27 @@ pub spec fn reveals(plan: Plan, rows: [Row], group: [Node], round: Size, crossin
     }
 }
 
+// Whether one round shows that something leaves a group, but not what.
+pub spec fn is_miss(plan: Plan, rows: [Row], group: [Node], round: Size) -> Bool {
+  not is_empty(plan, rows, group, round)
+    and every leaving: Edge { not reveals(plan, rows, group, round, leaving) }
+}
+
+// Whether some group's sums reveal an edge, in one of the plan's rounds.
+pub spec fn is_ever_revealed(plan: Plan, rows: [Row], crossing: Edge) -> Bool {
+  any round in 0..plan.rounds {
+    any group: List<Node> {
+      group.all_distinct(node => node) and reveals(plan, rows, group, round, crossing)
+    }
+  }
+}
+
+// Whether a group's sums are empty in some round, or else all of the first few rounds miss.
+pub spec fn finds_nothing(plan: Plan, rows: [Row], group: [Node], rounds: Size) -> Bool {
+  is_closed = any round in 0..plan.rounds { is_empty(plan, rows, group, round) }
+  is_closed or every round in 0..rounds { is_miss(plan, rows, group, round) }
+}
+
 // Whether one of a group's cells is just what it would be if its only edge were `crossing`, with
 // more additions than removals. A high node holds the negation, so there the count is negative.
 pub spec fn shows(sums: Cell, crossing: Edge, has_low_node: Bool, seed: u64) -> Bool {
