@@ -71,3 +71,19 @@ test "two edges that share a level in one round are no likelier to in the next" 
   expect is_plausible(once, 20_000, 5.0 / 24.0)
   expect is_plausible(twice, once, 5.0 / 24.0)
 }
+
+test "no two of a plan's rounds sort the edges alike" {
+  placements = List.filled_by(200, at => Edge { low: 0, high: at + 1 }.placement(7))
+  rounds =
+    List.filled_by(plan.max_rounds, round => placements.map(placement => level(placement, round)))
+  for round, levels in rounds {
+    for earlier in rounds[..round] {
+      var agreements = 0
+      for at, own in levels {
+        if own == earlier[at] { agreements += 1 }
+      }
+
+      expect agreements < 80  // That's over six standard deviations above 5 in 24.
+    }
+  }
+}
