@@ -86,7 +86,10 @@ internal fn Edge.placement(self, seed: u64) -> u64 { @hash(seed, :placement) }
 // gets half as many as the one before. So however many edges leave a group, some level probably
 // has just one. Starting with a half would put two edges together a third of the time.
 pub fn level(placement: u64, round: Size) -> Level {
-  bits = splitmix.mix(placement +% splitmix.increment *% u64(round))
+  level_of_bits(splitmix.mix(placement +% splitmix.increment *% u64(round)))
+}
+
+fn level_of_bits(bits: u64) -> Level {
   lowest_two = Int(bits & 3)
   if lowest_two != 0 { lowest_two - 1 } else { bits.trailing_zeros() + 1 }
 }

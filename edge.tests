@@ -40,6 +40,11 @@ test "every bit of a fingerprint has to agree" (edge: Edge, seed: u64) {
 
 test "the deepest level is the last" { expect level(0, 0) == level_count - 1 }
 
+// Only a huge cut needs the deep levels, and no sample of edges would reach them.
+test "each level after the third takes one more zero bit than the last" (high_bits: u64) {
+  for zeros in 2..64 { expect level_of_bits((high_bits | 1) <<% zeros) == zeros + 1 }
+}
+
 // Whether `count` of `trials` is within five standard deviations of what `chance` predicts.
 fn is_plausible(count: Int, trials: Int, chance: F64) -> Bool {
   mean = F64(trials) * chance
@@ -85,5 +90,29 @@ test "no two of a plan's rounds sort the edges alike" {
 
       expect agreements < 80  // That's over six standard deviations above 5 in 24.
     }
+  }
+}
+
+test "each bit of a fingerprint is set half the time" {
+  fingerprints = List.filled_by(2000, at => Edge { low: 0, high: at + 1 }.cell(7).fingerprints)
+  for bit in 0..61 {
+    expect is_plausible(fingerprints.count(value => ((value >> bit) & 1) == 1), 2000, 0.5)
+  }
+}
+
+test "both hashes depend on every bit of the seed and of the two nodes" {
+  (low, high) = (1, max_nodes - 1)
+  var inputs: List<(Edge, u64)> = [(Edge { low, high }, 7)]
+  for bit in 0..64 { inputs.push((Edge { low, high }, 7 ^ (u64(1) << bit))) }
+  for bit in 0..node_bits {
+    inputs.push((Edge { low: low ^ (1 << bit), high }, 7))
+    inputs.push((Edge { low, high: high ^ (1 << bit) }, 7))
+  }
+
+  // They're all put in one set, since an edge's two hashes mustn't be the same number either.
+  var hashes = Set<Int>()
+  for (edge, seed) in inputs {
+    expect hashes.add(edge.cell(seed).fingerprints)
+    expect hashes.add(Int(edge.placement(seed) % u64(prime)))
   }
 }

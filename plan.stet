@@ -39,6 +39,9 @@ pub PlanError is Shown {
 
 // Returns the plan with the fewest rounds whose chance of error is at most `error_chance`.
 pub fn Plan.new(node_count: Int, seed: u64, error_chance: F64 = 1e-6) -> Plan fails PlanError {
+  claim if succeeds { result.node_count == node_count and result.seed == seed }
+  claim if succeeds { result.error_chance() <= error_chance }
+
   nodes = NodeCount.of(node_count) else fail :bad_node_count(node_count)
   if not (0.0 < error_chance < 1.0) { fail :bad_error_chance(error_chance) }
 

@@ -1,3 +1,6 @@
+import ./edge
+import ./field
+
 // Sites that run different versions have to choose the same plan, so these can't change.
 test "the rounds grow with the logarithm of the number of nodes" {
   expect [0, 2, 100, 10_000, 1_000_000].map(nodes => Plan(nodes, 7).rounds) == [1, 9, 22, 34, 45]
@@ -35,6 +38,40 @@ test "a chance that the fingerprints can't give is refused, with the least that 
 
 test "more than the most rounds would gain nothing" {
   expect Plan { node_count: max_nodes, seed: 0, rounds: max_rounds }.unresolved_chance() < 1e-100
+}
+
+test "the chances of a wrong answer are those that README.md gives" {
+  expect 1.9e-11 < Plan(10_000, 7).wrong_chance() < 2.1e-11
+  expect 2.5e-9 < Plan(1_000_000, 7).wrong_chance() < 3e-9
+}
+
+test "the chance of a wrong answer allows for every fingerprint that could be compared" (
+  plan: Plan,
+) {
+  // Every node may stay a group of its own, with something on each of its levels, in every round.
+  decodings = plan.node_count * plan.rounds * (edge.level(0, 0) + 1)
+  emptiness_tests = plan.node_count * (plan.rounds + 1)
+
+  // A fingerprint is a hash of 64 bits modulo the prime, so a few values come up once more often.
+  likeliest = F64(u64.max_value() / u64(field.prime) + 1) / 2.0.powi(64)
+  needed = F64(decodings + emptiness_tests) * likeliest
+  expect needed <= plan.wrong_chance() <= 2.0 * needed
+}
+
+test "the chance of error covers both ways to go wrong" (plan: Plan) {
+  expect plan.error_chance() >= min(plan.unresolved_chance() + plan.wrong_chance(), 1.0)
+}
+
+// Say that the groups only ever merge in pairs, and that all of them miss in the same rounds. Then
+// 2^n nodes need n rounds that don't miss.
+test "the chance of an unresolved piece allows for the slowest way to merge" {
+  for rounds in 1..=max_rounds {
+    hits = binomial_chances(rounds, 19.0 / 24.0)
+    for needed in 1..=node_bits {
+      plan = Plan { node_count: 1 << needed, seed: 7, rounds }
+      expect plan.unresolved_chance() >= min(hits.first_items(needed).sum(), 1.0)
+    }
+  }
 }
 
 // The chance that exactly `taken` of `edges` edges go to a level that takes each with `chance`.
