@@ -96,6 +96,13 @@ pub fn merge_two_sites(plan: Plan, here: [Update], there: [Update], combined: [U
   merged == whole
 }
 
+// A sketch reaches another site unchanged.
+pub fn send(sketch: Sketch) -> Bool {
+  claim succeeds and result
+
+  Sketch.from_bytes(sketch.to_bytes()) == sketch
+}
+
 // An edge cancels in a group that has both of its nodes, and isn't seen by one that has neither.
 pub fn update_that_stays_on_one_side(
   edit sketch: Sketch,
