@@ -6,6 +6,7 @@ pub module
 import bytes { Bytes }
 import crc
 import ./batch { Batch }
+import ./cell
 import ./cut { Cut }
 import ./edge { checked_node }
 import ./field { prime }
@@ -181,7 +182,13 @@ fn distinct_nodes(group: [Int], plan: Plan) -> List<Node> fails UnknownNode {
 }
 
 // Returns a spanning forest and the connected pieces. The sketch can go on taking updates.
-pub fn Sketch.recover(self) -> Recovery { recovery.recover(@plan, @rows) }
+pub fn Sketch.recover(self) -> Recovery {
+  claim result.plan == @plan
+  claim every piece in result.pieces { piece.is_resolved == @is_empty(piece.nodes, 0) }
+  claim every link in result.forest { sums.is_ever_revealed(@plan, @rows, link) }
+
+  recovery.recover(@plan, @rows)
+}
 
 // Returns bytes to save or to send to another site. They end with a checksum, since a damaged sum
 // would otherwise spoil every sketch that it was merged into.
@@ -214,16 +221,26 @@ internal fn Sketch.cut(self, group: [Node], round: Size) -> Cut {
 // What each answer says of a group's sums. It's only unresolved if all the plan's rounds miss.
 spec fn Sketch.is_answer(self, group: [Node], answer: Outgoing) -> Bool {
   match answer {
-    :found(found) => any round in 0..@plan.rounds {
-      sums.reveals(@plan, @rows, group, round, found)
-    }
-    :closed => any round in 0..@plan.rounds { sums.is_empty(@plan, @rows, group, round) }
+    :found(found) => any round in 0..@plan.rounds { @reveals(group, round, found) }
+    :closed => any round in 0..@plan.rounds { @is_empty(group, round) }
     :unresolved => every round in 0..@plan.rounds { sums.is_miss(@plan, @rows, group, round) }
   }
 }
 
 internal spec fn Sketch.group_total(self, group: [Node], index: Int, part: sums.Part) -> Int {
   sums.group_total(@rows, group, index, part)
+}
+
+internal spec fn Sketch.group_cell(self, group: [Node], round: Size, level: Size) -> cell.Cell {
+  sums.group_cell(@plan, @rows, group, round, level)
+}
+
+internal spec fn Sketch.is_empty(self, group: [Node], round: Size) -> Bool {
+  sums.is_empty(@plan, @rows, group, round)
+}
+
+internal spec fn Sketch.reveals(self, group: [Node], round: Size, link: Edge) -> Bool {
+  sums.reveals(@plan, @rows, group, round, link)
 }
 
 internal spec fn Sketch.sum_at(self, slot: Slot) -> Int {

@@ -1,6 +1,8 @@
 // Laws about several calls. This file is only here for its proofs, and users can't import it.
 
-import ./connectivity { Node, Plan, Sketch, Update, same_sums_are_equal }
+import ./cell
+import ./connectivity { Edge, Node, Plan, Sketch, Update, same_sums_are_equal }
+import ./edge
 import ./field { prime }
 import ./plan { level_count }
 import ./sums { Part, Slot, has_known_nodes, share, total }
@@ -127,6 +129,42 @@ pub fn update_that_stays_on_one_side(
   }
 
   proof_only(every level in 0..level_count { after.at(level) == before.at(level) })
+}
+
+// Once a group's own edges have canceled, a single edge that leaves it shows in every round. This
+// ties what decoding looks for to what an update writes.
+pub fn add_only_outgoing_edge(edit sketch: Sketch, link: Edge, group: [Node], round: Size) {
+  proved require round < sketch.plan.rounds and has_no_repeats(group)
+  proved require group.has(link.low) != group.has(link.high) and sketch.is_empty(group, round)
+  claim if succeeds {
+    sketch.reveals(group, round, link) and not sketch.is_empty(group, round)
+  }
+
+  sketch.add(link.low, link.high)
+
+  spec level = edge.level(link.placement(sketch.plan.seed), round)
+  spec index = level * sketch.plan.rounds + round
+  spec added = link.cell(sketch.plan.seed)
+  prove index % sketch.plan.rounds == round and index / sketch.plan.rounds == level
+  prove (old sketch).group_cell(group, round, level) == cell.zero
+  proof total_gains_shares(old sketch, sketch, :add(link.low, link.high), group, index, :count)
+  proof total_gains_shares(old sketch, sketch, :add(link.low, link.high), group, index, :ids)
+  proof total_gains_shares(
+    old sketch,
+    sketch,
+    :add(link.low, link.high),
+    group,
+    index,
+    :fingerprints,
+  )
+  prove sketch.group_cell(group, round, level)
+    == if group.has(link.low) { added } else { added.negated() }
+  prove sums.shows(
+    sketch.group_cell(group, round, level),
+    link,
+    group.has(link.low),
+    sketch.plan.seed,
+  )
 }
 
 spec fn has_no_repeats(group: [Node]) -> Bool {
