@@ -43,7 +43,6 @@ pub fn Batch.apply_to(take self, edit rows: [Row], plan: Plan) {
 
   var halves = take @halves
   halves.sort_by_int(half => half.node)
-  prove every slot: Slot { total(halves, plan, slot) == (old self).total(plan, slot) }
   rows.parallel_chunks(rows.size / part_count + 1, (first_node, edit part) => {
     invariant every node in first_node..rows.size { identical(rows[node], (old rows)[node]) }
     invariant every slot: Slot {
@@ -77,9 +76,6 @@ fn apply_to_part(halves: [HalfUpdate], edit part: [Row], first_node: Size, plan:
     if first_node <= slot.node < first_node + part.size {
       total(halves, plan, slot) == total(run, plan, slot)
     }
-  } by {
-    prove total(halves[..start], plan, slot) == 0
-    prove total(halves[end..], plan, slot) == 0
   }
 
   for at, half in run {

@@ -45,7 +45,6 @@ pub fn Cut.of(plan: Plan, rows: [Row], group: [Node], round: Size) -> Cut {
 pub fn Cut.is_empty(self) -> Bool {
   claim result == every level: Size { @at(level) == zero }
 
-  prove every level in 0..@levels.size { @at(level) == @levels[level] }
   @levels.all(level => level == zero)
 }
 
@@ -72,7 +71,6 @@ pub fn Cut.decode(self, plan: Plan, group: [Node]) -> List<Crossing> {
     }
   }
 
-  prove every level in 0..@levels.size { @at(level) == @levels[level] }
   @levels.filter_map(level => {
     found = try edge.sole_edge(level, plan.seed)
 

@@ -51,8 +51,6 @@ pub fn sole_edge(sums: Cell, seed: u64) -> Edge? {
   id = field.multiply(sums.ids, reciprocal)
   prove every edge: Edge {
     (sums.count * edge.id() % prime == sums.ids) == (edge.id() == id)
-  } by {
-    field.division_undoes(sums.count, reciprocal, edge.id(), sums.ids)
   }
 
   low = id >> node_bits

@@ -39,8 +39,10 @@ pub fn inverse(a: Residue) -> Residue {
   spec var smaller_primes = 0
   while smaller > 0 {
     decreases smaller
+
+    // Modulo the prime, each remainder is `a` times its factor.
     invariant larger == larger_factor * a + larger_primes * prime
-    invariant smaller == smaller_factor * a + smaller_primes * prime
+      and smaller == smaller_factor * a + smaller_primes * prime
 
     quotient = larger / smaller
     (larger, smaller) = (smaller, larger % smaller)
@@ -55,29 +57,7 @@ pub fn inverse(a: Residue) -> Residue {
     panic("a prime has no factor in common with a smaller number")
   }
 
-  prove a * larger_factor.floor_mod(prime)
-    == 1 - (larger_primes + a * larger_factor.floor_div(prime)) * prime
   larger_factor.floor_mod(prime)
-}
-
-// Dividing by a number is the one way to undo multiplying by it.
-pub proof fn division_undoes(factor: Residue, reciprocal: Residue, a: Residue, product: Residue) {
-  require factor * reciprocal % prime == 1
-  claim (factor * a % prime == product) == (product * reciprocal % prime == a)
-
-  k = factor * reciprocal / prime
-  prove factor * reciprocal == 1 + k * prime
-  if factor * a % prime == product {
-    q = factor * a / prime
-    prove product == factor * a - q * prime
-    prove product * reciprocal == a + (a * k - q * reciprocal) * prime
-  }
-
-  if product * reciprocal % prime == a {
-    q = product * reciprocal / prime
-    prove a == product * reciprocal - q * prime
-    prove factor * a == product + (product * k - q * factor) * prime
-  }
 }
 
 // Returns the number nearest to zero that `a` stands for.

@@ -38,11 +38,9 @@ pub fn batch_then_undo(edit sketch: Sketch, updates: [Update], undoing: [Update]
   claim sketch == old sketch
 
   sketch.apply_all(updates)
-  prove updates.map(opposite).all(update => has_known_nodes(update, sketch.plan))
   sketch.apply_all(undoing)
   prove every slot: Slot { sketch.sum_at(slot) == (old sketch).sum_at(slot) } by {
     opposites_cancel(updates, sketch.plan, slot)
-    prove total(undoing, sketch.plan, slot) == total(updates.map(opposite), sketch.plan, slot)
   }
 
   proof same_sums_are_equal(sketch, old sketch)
@@ -61,8 +59,6 @@ proof fn opposites_cancel(updates: [Update], plan: Plan, slot: Slot) {
   if updates.last() is some(update) {
     rest = updates[..updates.size - 1]
     opposites_cancel(rest, plan, slot)
-    prove updates.map(opposite) == rest.map(opposite) + [opposite(update)]
-    prove (share(update, plan, slot) + share(opposite(update), plan, slot)) % prime == 0
   }
 }
 

@@ -131,12 +131,6 @@ fn unresolved_pieces(labels: [Size]) -> (List<Piece>, List<Size>) {
 
   var pieces = List<Piece>(), piece_indexes = List<Size>()
   for node, label in labels {
-    invariant piece_indexes.size == node and is_partition(pieces, piece_indexes)
-    invariant are_in_order(pieces)
-    invariant every a, first in piece_indexes {
-      every b, second in piece_indexes { (first == second) == (labels[a] == labels[b]) }
-    }
-
     if label == node {
       piece_indexes.push(pieces.size)
       pieces.push(Piece { nodes: [node], is_resolved: false })

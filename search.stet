@@ -95,8 +95,6 @@ fn Search.merge_groups(edit self, rows: [Row]) {
   groups = @open_groups()
   var still_open = List<Node>()
   for at, group in groups {
-    invariant (old @forest.edges).is_prefix_of(@forest.edges)
-    invariant every link in @forest.edges { link.high < @plan.node_count }
     invariant still_open.all_distinct(node => node)
     invariant every node: Node {
       still_open.has(node)
@@ -177,11 +175,6 @@ proof fn alone_in_group(search: Search, node: Node) {
 
   if search.open_nodes.has(node) and is_alone(search.forest.edges, node) {
     paths.alone_reaches_only_itself(search.forest.edges, node)
-    group = search.group_of(node)
-    prove group.has(node)
-      and group.all_distinct(other => other)
-      and every other in group { other == node }
-    prove group.size < 2 or group[0] != group[1]
   }
 }
 
