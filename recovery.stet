@@ -58,7 +58,11 @@ spec fn Piece.has(self, node: Int) -> Bool {
 }
 
 // Whether every piece is resolved, so that these are exactly the graph's connected pieces.
-pub fn Recovery.is_complete(self) -> Bool { @pieces.all(piece => piece.is_resolved) }
+pub fn Recovery.is_complete(self) -> Bool {
+  claim result == every piece in @pieces { piece.is_resolved }
+
+  @pieces.all(piece => piece.is_resolved)
+}
 
 // The position in `pieces` of the one that has this node.
 pub fn Recovery.piece_index(self, node: Int) -> Size fails UnknownNode {

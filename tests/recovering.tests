@@ -67,6 +67,17 @@ fn expect_truthful(recovery: Recovery, counts: Map<Edge, Int>) {
     expect piece.nodes.all(node => recovery.piece_index(node) == index)
   }
 
+  // A node's only edge can't be missed, so it's in the forest or else reported.
+  for node in nodes {
+    if uncanceled.filter(edge => leaves(edge, [node])) is [only] {
+      expect if present.has(only) {
+        recovery.forest.has(only)
+      } else {
+        recovery.over_removed.has(only)
+      }
+    }
+  }
+
   truth = lowest_reachable(size, present)
   for a in nodes {
     for b in nodes {
