@@ -65,6 +65,7 @@ proof fn opposites_cancel(updates: [Update], plan: Plan, slot: Slot) {
 // The order of a stream doesn't matter.
 pub fn reorder(plan: Plan, stream: [Update], reordered: [Update]) -> Bool {
   proved require is_permutation(stream, reordered)
+  claim fails == not stream.all(update => has_known_nodes(update, plan))
   claim if succeeds { result }
 
   first = sketch_of(plan, stream)
@@ -110,6 +111,7 @@ pub fn update_that_stays_on_one_side(
 ) -> ProofOnly<Bool> {
   proved require round < sketch.plan.rounds and has_no_repeats(group)
   proved require is_in(group, update.ends().0) == is_in(group, update.ends().1)
+  claim fails == not has_known_nodes(update, sketch.plan)
   claim if succeeds { result }
 
   before = sketch.cut(group, round)
@@ -132,6 +134,7 @@ pub fn update_that_stays_on_one_side(
 pub fn add_only_outgoing_edge(edit sketch: Sketch, link: Edge, group: [Node], round: Size) {
   proved require round < sketch.plan.rounds and has_no_repeats(group)
   proved require group.has(link.low) != group.has(link.high) and sketch.is_empty(group, round)
+  claim fails == (link.high >= sketch.plan.node_count)
   claim if succeeds {
     sketch.reveals(group, round, link) and not sketch.is_empty(group, round)
   }
