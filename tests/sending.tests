@@ -80,6 +80,18 @@ test "a good checksum doesn't let in sums that break a sketch's rules" {
   expect Sketch.from_bytes(forged.sent()) fails :damaged
 }
 
+// A round has 66 levels. Each one more would cost a search of its node's whole group in a recovery.
+test "a row can fill all of its plan's levels, and no more" {
+  rounds = each(1, 2, 255)
+  stray = ForgedCell { count: 1, ids: 0, fingerprints: 0 }
+  full = ForgedRow { cells: List.filled(66 * rounds, stray) }
+  var forged = Forged { plan: Plan { node_count: 2, seed: 7, rounds }, rows: [full, full] }
+  expect Sketch.from_bytes(forged.sent()).to_bytes() == forged.sent()
+
+  forged.rows[each(0, 1)].cells.push(stray)
+  expect Sketch.from_bytes(forged.sent()) fails :damaged
+}
+
 test "a forged edge that doesn't leave its group isn't followed" {
   var forged = forged_sample()
   forged.rows.swap(0, 1)
