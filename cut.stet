@@ -4,11 +4,13 @@
 import ./cell { Cell, zero }
 import ./edge { Edge, Node }
 import ./field { prime }
-import ./plan { Plan }
+import ./plan { Plan, level_count }
 import ./row { Row }
 import ./sums { Part }
 
 pub type Cut { levels: List<Cell> }
+  // Decoding may search the whole group for each level, so this keeps its time linear.
+  claim @levels.size <= level_count
 
 // An edge of a cut. Its count is its additions minus its removals, and is never zero.
 pub data Crossing { edge: Edge, count: Int }
