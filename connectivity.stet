@@ -63,6 +63,7 @@ const format_tag = "CSK1"
 // The sketches of all the nodes, for the part of a stream that one site has seen. Two are equal
 // if their streams leave every edge with the same count.
 pub type Sketch { pub readonly plan: Plan, rows: List<Row> } where rows.size == plan.node_count
+  claim every row in @rows { row.fits(@plan.rounds) }
 
 pub Sketch is Equal
 Sketch is Bytes

@@ -18,6 +18,7 @@ pub data Crossing { edge: Edge, count: Int }
 // No node may be in `group` twice.
 pub fn Cut.of(plan: Plan, rows: [Row], group: [Node], round: Size) -> Cut {
   require round < plan.rounds
+  proved require sums.fits(plan, rows)
   claim every level: Size {
     every part: Part {
       part.within(result.at(level))
@@ -31,6 +32,7 @@ pub fn Cut.of(plan: Plan, rows: [Row], group: [Node], round: Size) -> Cut {
 
   var levels = List<Cell>()
   for at, node in group {
+    invariant levels.size <= level_count
     invariant every level: Size {
       every part: Part {
         part.within(row.cell_at(levels, level))

@@ -92,6 +92,7 @@ pub fn Recovery.connection(self, a: Int, b: Int) -> Connection fails UnknownNode
 }
 
 pub fn recover(plan: Plan, rows: [Row]) -> Recovery {
+  proved require sums.fits(plan, rows)
   claim result.plan == plan
   claim every piece in result.pieces {
     piece.is_resolved == sums.is_empty(plan, rows, piece.nodes, 0)

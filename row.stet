@@ -3,7 +3,7 @@
 import bytes { Bytes }
 import ./cell { Cell, zero }
 import ./edge
-import ./plan { Rounds }
+import ./plan { Rounds, level_count }
 
 // There's a cell for each level of each round, with all of level 0 first. Few edges reach the deep
 // levels, so the zeros at the end aren't stored, and a node takes room by the logarithm of its
@@ -20,12 +20,17 @@ pub fn Row.new() -> Row {
   Row {}
 }
 
+// Whether the row has no cells beyond the last level.
+pub fn Row.fits(self, rounds: Rounds) -> Bool { @cells.size <= level_count * rounds }
+
 // Adds `sums` to one cell in each round, at the levels that `placement` chooses.
 pub fn Row.add(edit self, sums: Cell, placement: u64, rounds: Rounds) {
   claim every index: Size {
     @at(index)
       == (old self).at(index).plus(if is_chosen(index, placement, rounds) { sums } else { zero })
   }
+
+  claim if (old self).fits(rounds) { @fits(rounds) }
 
   for round in 0..rounds {
     invariant every index: Size {
@@ -72,6 +77,8 @@ pub fn Row.add_round_to(self, edit levels: List<Cell>, round: Size, rounds: Roun
   claim every level: Size {
     cell_at(levels, level) == cell_at(old levels, level).plus(@at(level * rounds + round))
   }
+
+  claim if @fits(rounds) and old levels.size <= level_count { levels.size <= level_count }
 
   depth = (@cells.size + rounds - 1 - round) / rounds
   prove every level: Size { (level < depth) == (level * rounds + round < @cells.size) }

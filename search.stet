@@ -21,6 +21,7 @@ pub type Search {
   claim every link in @forest.edges { link.high < @plan.node_count }
 
 pub fn Search.run(plan: Plan, rows: [Row]) -> Search {
+  proved require sums.fits(plan, rows)
   claim result.plan == plan
 
   // The stated chance of error counts on every round.
@@ -71,6 +72,7 @@ pub fn Search.run(plan: Plan, rows: [Row]) -> Search {
 // The groups depend on the levels of the rounds so far, so each round needs cells of its own.
 fn Search.merge_groups(edit self, rows: [Row]) {
   require @rounds_used < @plan.rounds
+  proved require sums.fits(@plan, rows)
   spec round = old @rounds_used
 
   claim @plan == old @plan and @rounds_used == round + 1

@@ -20,6 +20,11 @@ pub spec fn Part.within(self, sums: Cell) -> Int {
   }
 }
 
+// Whether these could be the rows of a sketch with this plan.
+pub spec fn fits(plan: Plan, rows: [Row]) -> Bool {
+  rows.size == plan.node_count and every own in rows { own.fits(plan.rounds) }
+}
+
 // One of a node's sums, which is 0 if it isn't stored.
 pub spec fn sum_at(rows: [Row], node: Size, index: Int, part: Part) -> Int {
   if node < rows.size { part.within(rows[node].at(index)) } else { 0 }
