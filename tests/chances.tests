@@ -43,6 +43,19 @@ test "recovery fails no more often than its plan states" {
   expect F64(failures) <= F64(seeds) * plan.error_chance()
 }
 
+// A search of 2^33 edges found that this ring's first and fifth have the same 64-bit hash under the
+// seed 7, so they share a level in every round. The other six hide them until they're a whole cut.
+test "the stated chance allows for a seed that no number of rounds can overcome" {
+  ring = [33_730, 79_017, 12, 1, 103_597, 78_406, 3, 8]
+  plan = Plan { node_count: 103_598, seed: 7, rounds: 100 }
+  var sketch = Sketch(plan)
+  for at, node in ring { sketch.add(node, ring[(at + 1) % ring.size]) }
+  expect sketch.recover().connection(ring[0], ring[1]) == :unknown
+
+  // That's one seed in 2^64.
+  expect plan.unresolved_chance() >= 0.5.powi(64)
+}
+
 // If the rounds shared their levels, a cut that one missed would be missed by all of them.
 test "each round is a fresh try at a cut that the last one missed" {
   failures = [2, 4].map(rounds => {
