@@ -62,6 +62,12 @@ test "the chance of error covers both ways to go wrong" (plan: Plan) {
   expect plan.error_chance() >= min(plan.unresolved_chance() + plan.wrong_chance(), 1.0)
 }
 
+// Any group's cut may be two edges, and one hash of 64 bits gives all of an edge's levels.
+test "the chance of an unresolved piece allows for cuts whose edges hash alike" (plan: Plan) {
+  groups = 2 * (plan.node_count - 1)
+  expect plan.unresolved_chance() >= F64(groups) * 0.5.powi(64)
+}
+
 // Say that the groups only ever merge in pairs, and that all of them miss in the same rounds. Then
 // 2^n nodes need n rounds that don't miss.
 test "the chance of an unresolved piece allows for the slowest way to merge" {
