@@ -149,8 +149,8 @@ pub fn Sketch.merge(edit self, other: Sketch) fails Mismatch {
 }
 
 // Adds up the sketches of a group of nodes, to find an edge that has just one of its nodes there.
-// A node that's listed twice counts once. The chance of :unresolved is under 0.21 ^ plan.rounds, if
-// the group doesn't depend on the seed and no edge's count is below zero.
+// A node that's listed twice counts once. The chance of :unresolved is under 0.21 ^ plan.rounds
+// plus 2^-64, if the group doesn't depend on the seed and no edge's count is below zero.
 pub fn Sketch.edge_leaving(self, group: [Int]) -> Outgoing fails UnknownNode {
   claim fails == not group.all(node => 0 <= node < @plan.node_count)
   claim if succeeds {

@@ -7,8 +7,8 @@ pub const max_nodes = 1 << node_bits
 // Each round sorts the edges into this many levels, by a hash of 64 bits.
 pub const level_count = 66
 
-// At this many rounds the chance of an unresolved piece is under 10^-100 for a graph of any size,
-// so more would only cost memory.
+// Well before this many rounds the chance of an unresolved piece stops falling, for a graph of any
+// size, so more would only cost memory.
 pub const max_rounds = 255
 
 // A round misses a group's outgoing edges if no level has exactly one of them. That's likeliest
@@ -17,6 +17,9 @@ const miss_chance = 0.21
 
 // The chance that a sum of fingerprints, of edges that don't cancel, has a given value.
 const collision_chance = 1.0 / F64(1 << 60)
+
+// Eight times the chance that either of two groups has a cut of two edges with the same placement.
+const same_placement_allowance = 1.0 / F64(1 << 60)
 
 pub type NodeCount = Int where 0 <= it <= max_nodes
 pub type Rounds = Int where 1 <= it <= max_rounds
@@ -66,6 +69,10 @@ pub fn Plan.error_chance(self) -> F64 { min(@unresolved_chance() + @wrong_chance
 // another group, which leaves at most (X + F) / 2. However the misses are correlated, the expected
 // value of X^s then shrinks by a factor of miss_chance + (1 - miss_chance) / 2^s, for any s >= 1.
 // X is never 1, so Markov's inequality at X = 2 gives a limit for each s, and this takes the best.
+//
+// That takes the rounds to be independent, but two edges with the same 64-bit placement hide each
+// other in all of them. So the limit never goes below a generous allowance for that, in each of
+// the groups that a recovery forms, of which there are fewer than two for each node.
 pub fn Plan.unresolved_chance(self) -> F64 {
   var least = 1.0
   for s in 1..=8 {
@@ -73,7 +80,7 @@ pub fn Plan.unresolved_chance(self) -> F64 {
     least = min(least, power(F64(@node_count) / 2.0, s) * power(shrinkage, @rounds))
   }
 
-  least
+  max(least, F64(@node_count) * same_placement_allowance)
 }
 
 // A limit on the chance that a recovery says something false, by returning an edge that isn't in

@@ -37,7 +37,17 @@ test "a chance that the fingerprints can't give is refused, with the least that 
 }
 
 test "more than the most rounds would gain nothing" {
-  expect Plan { node_count: max_nodes, seed: 0, rounds: max_rounds }.unresolved_chance() < 1e-100
+  plan = Plan { node_count: each(1, 2, 1000, max_nodes), seed: 0, rounds: max_rounds }
+  expect plan.unresolved_chance() == Plan { ..plan, rounds: max_rounds / 2 }.unresolved_chance()
+}
+
+// If it did, changing the allowance could make two versions choose different plans.
+test "the allowance for equal placements never decides a plan" (nodes: NodeCount) {
+  plans = List.filled_by(max_rounds, at => Plan { node_count: nodes, seed: 0, rounds: at + 1 })
+  safest = plans.min_by(plan => plan.error_chance()) else panic("there's a plan for each count")
+  if nodes > 0 {
+    expect safest.unresolved_chance() > F64(nodes) * same_placement_allowance
+  }
 }
 
 test "the chances of a wrong answer are those that README.md gives" {
