@@ -3,6 +3,9 @@
 
 pub module
 
+// Sketches come from other sites, and no bytes that they send should crash the one that recovers.
+must only panic explicitly
+
 import bytes { Bytes }
 import crc
 import ./batch { Batch }
@@ -215,6 +218,7 @@ internal fn Update.ends(self) -> (Int, Int) {
 
 internal fn Sketch.cut(self, group: [Node], round: Size) -> Cut {
   require round < @plan.rounds
+  proved require every node in group { node < @plan.node_count }
 
   Cut.of(@plan, @rows, group, round)
 }

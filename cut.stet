@@ -18,7 +18,7 @@ pub data Crossing { edge: Edge, count: Int }
 // No node may be in `group` twice.
 pub fn Cut.of(plan: Plan, rows: [Row], group: [Node], round: Size) -> Cut {
   require round < plan.rounds
-  proved require sums.fits(plan, rows)
+  proved require sums.fits(plan, rows) and every node in group { node < plan.node_count }
   claim every level: Size {
     every part: Part {
       part.within(result.at(level))

@@ -44,6 +44,14 @@ pub fn inverse(a: Residue) -> Residue {
     invariant larger == larger_factor * a + larger_primes * prime
       and smaller == smaller_factor * a + smaller_primes * prime
 
+    // The factors have opposite signs, so this keeps both within the prime.
+    invariant larger > smaller
+    invariant if smaller_factor > 0 {
+      larger_factor <= 0 and larger * smaller_factor - smaller * larger_factor == prime
+    } else {
+      larger_factor > 0 and smaller * larger_factor - larger * smaller_factor == prime
+    }
+
     quotient = larger / smaller
     (larger, smaller) = (smaller, larger % smaller)
     (larger_factor, smaller_factor) = (smaller_factor, larger_factor - quotient * smaller_factor)

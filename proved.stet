@@ -110,6 +110,7 @@ pub fn update_that_stays_on_one_side(
   round: Size,
 ) -> ProofOnly<Bool> {
   proved require round < sketch.plan.rounds and has_no_repeats(group)
+  proved require every node in group { node < sketch.plan.node_count }
   proved require is_in(group, update.ends().0) == is_in(group, update.ends().1)
   claim fails == not has_known_nodes(update, sketch.plan)
   claim if succeeds { result }
