@@ -45,6 +45,16 @@ pub fn Plan.new(node_count: Int, seed: u64, error_chance: F64 = 1e-6) -> Plan fa
   claim if succeeds { result.node_count == node_count and result.seed == seed }
   claim if succeeds { result.error_chance() <= error_chance }
 
+  // No plan that would do is refused, or passed over for one with more rounds.
+  claim every other: Plan {
+    if other.node_count == node_count
+        and other.seed == seed
+        and 0.0 < error_chance < 1.0
+        and other.error_chance() <= error_chance {
+      succeeds and result.rounds <= other.rounds
+    }
+  }
+
   nodes = NodeCount.of(node_count) else fail :bad_node_count(node_count)
   if not (0.0 < error_chance < 1.0) { fail :bad_error_chance(error_chance) }
 
