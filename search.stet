@@ -31,6 +31,11 @@ pub fn Search.run(plan: Plan, rows: [Row]) -> Search {
     if is_alone(result.forest.edges, node) { sums.finds_nothing(plan, rows, [node], plan.rounds) }
   }
 
+  // However large its group has grown, a node is never dropped from the search before it closes.
+  claim every node in 0..plan.node_count {
+    result.open_nodes.has(node) or has_closed(plan, rows, result.forest.edges, node)
+  }
+
   var search = Search { plan, open_nodes: List<Node>.filled_by(plan.node_count, node => node) }
   while search.rounds_used < plan.rounds and not search.open_nodes.is_empty() {
     decreases plan.rounds - search.rounds_used
@@ -45,6 +50,10 @@ pub fn Search.run(plan: Plan, rows: [Row]) -> Search {
           if search.open_nodes.has(node) { search.rounds_used } else { plan.rounds },
         )
       }
+    }
+
+    invariant every node in 0..plan.node_count {
+      search.open_nodes.has(node) or has_closed(plan, rows, search.forest.edges, node)
     }
 
     spec before = search
@@ -86,6 +95,12 @@ fn Search.merge_groups(edit self, rows: [Row]) {
 
   // The forest grows along all the edges that the groups reveal, and along no others.
   claim (old @forest.edges).is_prefix_of(@forest.edges)
+  claim every a: Size {
+    every b: Size {
+      if has_path(old @forest.edges, a, b) { has_path(@forest.edges, a, b) }
+    }
+  }
+
   claim every link: Edge {
     if (old self).reveals(rows, link) { has_path(@forest.edges, link.low, link.high) }
   }
@@ -191,6 +206,18 @@ proof fn nothing_revealed_to_alone(before: Search, edges: [Edge], rows: [Row], n
   }
 
   paths.alone_reaches_only_itself(edges, node)
+}
+
+// Whether a node is in a group, all within its own tree, whose sums are empty in some round.
+spec fn has_closed(plan: Plan, rows: [Row], edges: [Edge], node: Node) -> Bool {
+  any round in 0..plan.rounds {
+    any group: List<Node> {
+      group.has(node)
+        and group.all_distinct(other => other)
+        and group.all(other => has_path(edges, node, other))
+        and is_empty(plan, rows, group, round)
+    }
+  }
 }
 
 // The open nodes that are in the same tree as this one.

@@ -40,3 +40,11 @@ test "an edge that only one round reveals is found, whichever round that is" {
   expect sketch.edge_leaving([hidden.low]) == :found(hidden)
   expect sketch.recover().forest == [hidden]
 }
+
+test "it's found too after both of its nodes have joined others" {
+  plan = Plan { node_count: node_count + 2, seed: 7, rounds: max_rounds }
+  var sketch = hidden_except_in(plan, each(1, 44, max_rounds - 1))
+  sketch.add(hidden.low, node_count)
+  sketch.add(hidden.high, node_count + 1)
+  expect sketch.recover().connection(node_count, node_count + 1) == :connected
+}
