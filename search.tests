@@ -48,3 +48,11 @@ test "it's found too after both of its nodes have joined others" {
   sketch.add(hidden.high, node_count + 1)
   expect sketch.recover().connection(node_count, node_count + 1) == :connected
 }
+
+test "an over-removed edge is reported, whichever round reveals it" {
+  plan = Plan { node_count, seed: 7, rounds: max_rounds }
+  var sketch = hidden_except_in(plan, each(0, 44, max_rounds - 1))
+  sketch.apply_all([:remove(hidden.low, hidden.high), :remove(hidden.low, hidden.high)])
+  recovery = sketch.recover()
+  expect recovery.forest.is_empty() and recovery.over_removed.has(hidden)
+}
