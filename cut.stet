@@ -33,6 +33,8 @@ pub fn Cut.of(plan: Plan, rows: [Row], group: [Node], round: Size) -> Cut {
   var levels = List<Cell>()
   for at, node in group {
     invariant levels.size <= level_count
+
+    // Each level holds the sum of the nodes so far.
     invariant every level: Size {
       every part: Part {
         part.within(row.cell_at(levels, level))

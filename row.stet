@@ -41,6 +41,8 @@ pub fn Row.add(edit self, sums: Cell, placement: u64, rounds: Rounds) {
 
     level = edge.level(placement, round)
     at = level * rounds + round
+
+    // So no two rounds share a cell.
     prove at % rounds == round and at / rounds == level
 
     if at >= @cells.size {
@@ -81,6 +83,8 @@ pub fn Row.add_round_to(self, edit levels: List<Cell>, round: Size, rounds: Roun
   claim if @fits(rounds) and old levels.size <= level_count { levels.size <= level_count }
 
   depth = (@cells.size + rounds - 1 - round) / rounds
+
+  // Those are just the levels of this round that are stored.
   prove every level: Size { (level < depth) == (level * rounds + round < @cells.size) }
   levels.grow_to(depth, zero)
   for level in 0..depth {

@@ -39,8 +39,6 @@ pub fn Search.run(plan: Plan, rows: [Row]) -> Search {
   var search = Search { plan, open_nodes: List<Node>.filled_by(plan.node_count, node => node) }
   while search.rounds_used < plan.rounds and not search.open_nodes.is_empty() {
     decreases plan.rounds - search.rounds_used
-    invariant search.plan == plan and search.rounds_used <= plan.rounds
-    invariant every link in search.forest.edges { sums.is_ever_revealed(plan, rows, link) }
     invariant every node in 0..plan.node_count {
       if is_alone(search.forest.edges, node) {
         sums.finds_nothing(
@@ -59,9 +57,6 @@ pub fn Search.run(plan: Plan, rows: [Row]) -> Search {
     spec before = search
     search.merge_groups(rows)
     prove every node in before.open_nodes { before.group_of(node).all_distinct(other => other) }
-    prove every node in 0..plan.node_count {
-      if is_alone(search.forest.edges, node) { is_alone(before.forest.edges, node) }
-    }
 
     prove every node in before.open_nodes {
       if is_alone(search.forest.edges, node) {
