@@ -1,22 +1,14 @@
 # Notes
 
 ## Open questions about the spec
-- **What does removing an edge that was never added mean?** A site can't refuse it, because another
-  site may have the addition. So each edge has a count, additions minus removals, and is in the graph
-  while that's above zero. An edge whose count is still below zero at recovery joins nothing. It's
-  reported if it's decoded, and the two pieces that it lies between are unresolved.
-- **Is an edge that's added twice gone after one removal?** No. Sums can't tell a repeat from a first
-  addition, so it takes two removals.
-- **What does the stated chance of error cover?** Both a piece that's left unresolved and an answer
-  that's wrong, over the choice of seed, for a stream that doesn't depend on the seed and leaves no
-  edge's count below zero.
-- **Should a merge that would overflow an edge's count be refused?** It isn't. Counts are kept
-  modulo 2^61 - 1, so one of 2^60 reads as below zero, and one of 2^61 - 1 as no edge at all. No
-  stream is that long, but 60 merges of a sketch into itself are. Sums can't show it. Keeping a
-  total of the updates could, but then removing an edge wouldn't restore the sketch exactly.
-- **Are the sites trusted?** Yes. Bytes that break a sketch's shape are refused, but a site that
-  forges its sums can make a recovery say anything, and the bytes show the seed to whoever reads
-  them. The alternative is to sign and encrypt them, which is left to the program that sends them.
+- **When did a change report follow "the same updates"?** When they leave every edge with the same
+  count, since that's all that sums show. So a restored site that repeats its updates in another
+  order, or splits them differently between its reports, carries on without a full report.
+- **Should a restored site's full report count if its number is at or below the position?** It
+  doesn't, since the ticket makes it a repeat. The site has to cut reports until its number is past
+  the position, and until then the collector keeps what the site reported before it was restored.
+- **Should the right change report displace a wrong one that's waiting under its number?** It
+  doesn't, since the ticket makes that a repeat too. It takes a full report.
 
 ## Rules that must always hold
 1. Adding an edge and removing it leaves the sketch exactly as it was.
@@ -26,8 +18,31 @@
 5. The forest has only edges of the graph, has no cycle, and spans exactly the pieces that are returned.
 6. A piece that may have an edge leaving it is marked unresolved, and never passed off as complete.
 7. Recovery goes wrong no more often than the stated chance.
+8. However reports are repeated, reordered or lost, a collector's sketch is exactly that of each
+   listed site's updates up to its position, each counted once.
+9. A change report is only counted if it has the next number, and followed the same updates that
+   were counted for its site.
+10. A refused or repeated report changes nothing, and no bytes crash the program that reads them.
+11. Dropping a site takes out exactly what was counted for it, and bars its name for good.
+12. A reporter or a collector that's saved and read back carries on as if it had never stopped.
+13. Reports hold sums, and never a list of edges. A change report's size, the time to take it in and
+    a collector's memory for each site follow the nodes that were touched, and not the plan's node
+    count. That memory doesn't grow with the number of reports counted.
 
 ## Other rules that a user would notice
+- Each edge has a count, additions minus removals, and is in the graph while that's above zero. So
+  removing an edge that was never added isn't refused, since another site may have the addition. An
+  edge whose count is still below zero at recovery joins nothing. It's reported if it's decoded, and
+  the two pieces that it lies between are unresolved.
+- An edge that's added twice takes two removals.
+- The stated chance of error covers both a piece that's left unresolved and an answer that's wrong,
+  over the choice of seed, for a stream that doesn't depend on the seed and leaves no edge's count
+  below zero.
+- A merge that overflows an edge's count isn't refused. Counts are kept modulo 2^61 - 1, so one of
+  2^60 reads as below zero, and one of 2^61 - 1 as no edge at all.
+- Sites are trusted. Bytes that break a sketch's shape are refused, but a site that forges its sums
+  can make a recovery say anything, and the bytes show the seed to whoever reads them. Signing and
+  encrypting them is left to the program that sends them.
 - A loop from a node to itself is accepted, and changes nothing.
 - The nodes are numbered from 0, and their number is fixed by the plan. It can be up to 2^30, since an
   edge's two numbers share one sum of 61 bits.
@@ -36,3 +51,9 @@
 - Equal sketches give the same bytes and the same recovery, so trying again resolves nothing more.
   That takes the stream again, with another seed or more rounds.
 - A node that's listed twice in `edge_leaving` counts once, and an empty group is closed.
+- Sites' names are compared and ordered by their UTF-8 bytes, so "B" isn't "b", and comes before "a".
+- Bytes that don't start with a report's four-byte tag aren't a report, even if damage is the cause.
+  A dropped site's report that has another plan is refused for its plan.
+- A report's bytes don't depend on the order of its updates, or on how they were batched.
+- A reporter that has used the number 2^63 - 1 fails to cut another report. Only a forged save can
+  get that far.
