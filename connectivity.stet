@@ -7,11 +7,11 @@ pub module
 must only panic explicitly
 
 import bytes { Bytes }
-import crc
 import ./batch { Batch }
 import ./cell
 import ./cut { Cut }
 import ./edge { checked_node }
+import ./envelope
 import ./field { prime }
 import ./plan as plans
 import ./recovery
@@ -194,20 +194,16 @@ pub fn Sketch.recover(self) -> Recovery {
   recovery.recover(@plan, @rows)
 }
 
-// Returns bytes to save or to send to another site. They end with a checksum, since a damaged sum
-// would otherwise spoil every sketch that it was merged into.
+// Returns bytes to save or to send to another site. They end with a checksum.
 pub fn Sketch.to_bytes(self) -> List<u8> {
   var out = copy format_tag.bytes
   bytes.encode_to(self, edit out)
-  out.put_le32(crc.crc32c(0, out))
+  envelope.seal(edit out)
   out
 }
 
 pub fn Sketch.from_bytes(input: [u8]) -> Sketch fails Unreadable {
-  if not input.starts_with(format_tag) { fail :unknown_format }
-  end = input.size - 4
-  if end < format_tag.size or input.le32(end) != crc.crc32c(0, input[..end]) { fail :damaged }
-  bytes.try_decode<Sketch>(input[format_tag.size..end]) else fail :damaged
+  bytes.try_decode<Sketch>(envelope.open(format_tag, input)) else fail :damaged
 }
 
 internal fn Update.ends(self) -> (Int, Int) {
