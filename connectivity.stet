@@ -16,6 +16,7 @@ import ./field { prime }
 import ./plan as plans
 import ./recovery
 import ./row { Row }
+import ./sparse { SparseSketch }
 import ./sums { Slot }
 
 pub type Plan = plans.Plan
@@ -210,6 +211,12 @@ internal fn Update.ends(self) -> (Int, Int) {
   match self {
     :add(a, b) | :remove(a, b) => (a, b)
   }
+}
+
+internal fn Sketch.merge_sparse(edit self, other: SparseSketch) {
+  proved require other.fits(@plan)
+
+  other.add_to(edit @rows, @plan)
 }
 
 internal fn Sketch.cut(self, group: [Node], round: Size) -> Cut {

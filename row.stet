@@ -20,6 +20,8 @@ pub fn Row.new() -> Row {
   Row {}
 }
 
+pub fn Row.is_empty(self) -> Bool { @cells.is_empty() }
+
 // Whether the row has no cells beyond the last level.
 pub fn Row.fits(self, rounds: Rounds) -> Bool { @cells.size <= level_count * rounds }
 
