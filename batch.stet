@@ -3,7 +3,8 @@
 // One update writes to dozens of cells in two rows, and in a large sketch most of those miss the
 // cache. Sorting a batch by node fetches each row once, and gives each core rows of its own.
 
-import ./edge { Edge }
+import ./connectivity { Update }
+import ./edge { Edge, Node, UnknownNode, checked_node }
 import ./field { prime }
 import ./plan { Plan, max_nodes }
 import ./row { Row }
@@ -18,9 +19,27 @@ pub type Batch { halves: List<HalfUpdate> = [] }
 type HalfUpdate { node: u32, other: u32, is_addition: Bool }
   where node != other and node < max_nodes and other < max_nodes
 
-pub fn Batch.new() -> Batch { Batch {} }
+pub fn Batch.new(updates: [Update], plan: Plan) -> Batch fails UnknownNode {
+  claim fails == not updates.all(update => sums.has_known_nodes(update, plan))
+  claim if succeeds {
+    every slot: Slot { result.total(plan, slot) == sums.total(updates, plan, slot) }
+  }
 
-pub fn Batch.push(edit self, changed: Edge, is_addition: Bool) {
+  var pending = Batch {}
+  for at, update in updates {
+    invariant every slot: Slot {
+      pending.total(plan, slot) == sums.total(updates[..at], plan, slot)
+    }
+
+    (a, b) = update.ends()
+    changed = Edge.between(checked_node(a, plan), checked_node(b, plan)) else continue
+    pending.push(changed, update is :add(_, _))
+  }
+
+  pending
+}
+
+fn Batch.push(edit self, changed: Edge, is_addition: Bool) {
   claim every plan: Plan {
     every slot: Slot {
       @total(plan, slot)
@@ -54,6 +73,22 @@ pub fn Batch.apply_to(take self, edit rows: [Row], plan: Plan) {
 
     apply_to_part(halves, edit part, first_node, plan)
   })
+}
+
+// Does the same to a sketch that leaves out its empty rows, in time that follows the batch's size.
+pub fn Batch.apply_to_sparse(take self, edit rows: Map<Node, Row>, plan: Plan) {
+  var halves = take @halves
+  halves.sort_by_int(half => half.node)
+  var nodes: List<Node> = halves.map(half => Int(half.node))
+  nodes.dedup()
+
+  // The cores can't share the map, so the rows are moved out of it while they change.
+  var touched = List<Row>()
+  for node in nodes { touched.push(rows.swap_remove(node) else Row.new()) }
+  touched.parallel_chunks(1, (at, edit part) => apply_to_part(halves, edit part, nodes[at], plan))
+  for at, own in take touched {
+    if not own.is_empty() { rows[nodes[at]] = own }
+  }
 }
 
 // Applies those of the sorted `halves` whose rows are in `part`, which starts at `first_node`.

@@ -121,18 +121,7 @@ pub fn Sketch.apply_all(edit self, updates: [Update]) fails UnknownNode {
     }
   }
 
-  var pending = Batch.new()
-  for at, update in updates {
-    invariant every slot: Slot {
-      pending.total(@plan, slot) == sums.total(updates[..at], @plan, slot)
-    }
-
-    (a, b) = update.ends()
-    changed = Edge.between(checked_node(a, @plan), checked_node(b, @plan)) else continue
-    pending.push(changed, update is :add(_, _))
-  }
-
-  pending.apply_to(edit @rows, @plan)
+  Batch(updates, @plan).apply_to(edit @rows, @plan)
 }
 
 // Makes this the sketch of both streams together. Merging a sketch twice counts its stream twice.

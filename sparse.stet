@@ -1,11 +1,13 @@
 // The sums of one site's updates, in room that follows the nodes that they touched.
 
+import ./batch { Batch }
 import ./cell { Cell }
 import ./connectivity { Update }
 import ./edge { Edge, Node, UnknownNode, checked_node }
 import ./field { Residue }
 import ./plan { Plan, Rounds }
 import ./row { Row }
+import ./sums
 
 // The rows of a sketch, without those that are all zeros. Its owner keeps the plan.
 pub type SparseSketch {
@@ -37,6 +39,13 @@ pub fn SparseSketch.apply(edit self, update: Update, plan: Plan) fails UnknownNo
   @fingerprint = field.add(@fingerprint, change.fingerprints)
 }
 
+pub fn SparseSketch.apply_all(edit self, updates: [Update], plan: Plan) fails UnknownNode {
+  Batch(updates, plan).apply_to_sparse(edit @rows, plan)
+  for update in updates {
+    @fingerprint = field.add(@fingerprint, fingerprint_of(update, plan))
+  }
+}
+
 // This takes time by the size of `other` alone.
 pub fn SparseSketch.merge(edit self, other: SparseSketch) {
   for node, theirs in other.rows {
@@ -59,4 +68,13 @@ fn SparseSketch.add_to_row(edit self, node: Node, change: Cell, placement: u64, 
   edit own = @rows.get_or_insert(node, Row.new())
   own.add(change, placement, rounds)
   if own.is_empty() { @rows.swap_remove(node) }
+}
+
+fn fingerprint_of(update: Update, plan: Plan) -> Residue {
+  proved require sums.has_known_nodes(update, plan)
+
+  (a, b) = update.ends()
+  changed = Edge.between(a, b) else return 0
+  added = changed.cell(plan.seed).fingerprints
+  if update is :add(_, _) { added } else { field.negate(added) }
 }

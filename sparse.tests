@@ -23,6 +23,15 @@ test "it has the sums that a whole sketch would" (steps: List<Step>) {
   expect expanded == whole
 }
 
+test "a batch does what its updates would do one at a time" (
+  earlier: List<Step>,
+  steps: List<Step>,
+) {
+  var batched = sums_of(earlier)
+  batched.apply_all(steps.map(step => step.update()), small_plan)
+  expect batched == sums_of(earlier + steps)
+}
+
 test "merging gives the sums and fingerprint of both streams" (
   here: List<Step>,
   there: List<Step>,
@@ -38,6 +47,10 @@ test "a node whose edges have canceled takes no room" (steps: List<Step>) {
   merged.merge(sums_of(undoing))
   expect merged == SparseSketch()
   expect sums_of(steps + undoing) == SparseSketch()
+
+  var batched = sums_of(steps)
+  batched.apply_all(undoing.map(step => step.update()), small_plan)
+  expect batched == SparseSketch()
 }
 
 test "streams that leave an edge with different counts have different fingerprints" {
