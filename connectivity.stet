@@ -15,6 +15,8 @@ import ./envelope
 import ./field { prime }
 import ./plan as plans
 import ./recovery
+import ./report
+import ./reporter
 import ./row { Row }
 import ./sparse { SparseSketch }
 import ./sums { Slot }
@@ -29,6 +31,11 @@ pub type UnknownNode = edge.UnknownNode
 pub type Recovery = recovery.Recovery
 pub type Piece = recovery.Piece
 pub type Connection = recovery.Connection
+pub type SiteName = report.SiteName
+pub type Position = report.Position
+pub type Reporter = reporter.Reporter
+pub type EmptySiteName = reporter.EmptySiteName
+pub type OutOfNumbers = reporter.OutOfNumbers
 
 // One step of a stream. Edges are undirected, so the two nodes can come in either order.
 pub type Update = add(Int, Int) | remove(Int, Int)

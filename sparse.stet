@@ -1,5 +1,6 @@
 // The sums of one site's updates, in room that follows the nodes that they touched.
 
+import bytes { Bytes }
 import ./batch { Batch }
 import ./cell { Cell }
 import ./connectivity { Update }
@@ -20,6 +21,7 @@ pub type SparseSketch {
   claim every _, own in @rows { not own.is_empty() }
 
 pub SparseSketch is Equal
+pub SparseSketch is Bytes
 
 pub fn SparseSketch.new() -> SparseSketch { SparseSketch { rows: Map(), fingerprint: 0 } }
 
@@ -55,6 +57,13 @@ pub fn SparseSketch.merge(edit self, other: SparseSketch) {
   }
 
   @fingerprint = field.add(@fingerprint, other.fingerprint)
+}
+
+// Returns the same sums in order of node, so that equal ones are written as the same bytes.
+pub fn SparseSketch.sorted(take self) -> SparseSketch {
+  var pairs = (take @rows).into_list()
+  pairs.sort_by_int(pair => pair.0)
+  SparseSketch { rows: Map.of_pairs(pairs), fingerprint: @fingerprint }
 }
 
 // Adds these sums to the rows of a whole sketch.

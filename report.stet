@@ -1,0 +1,36 @@
+// What a reporter sends to a collector.
+
+import bytes { Bytes }
+import ./connectivity { Unreadable }
+import ./envelope
+import ./field { Residue }
+import ./plan { Plan }
+import ./sparse { SparseSketch }
+
+// The digit has to change whenever a sketch's does.
+const format_tag = "CSR1"
+
+pub type SiteName = Text where not it.is_empty()
+pub type ReportNumber = Int where it >= 1
+
+// The number of a site's last report, which is 0 before its first.
+pub type Position = Int where it >= 0
+
+// A change report has the fingerprint of all the updates that came before it.
+pub type Kind = full | change(Residue)
+
+pub data Report { plan: Plan, site: SiteName, number: ReportNumber, kind: Kind, sums: SparseSketch }
+  where sums.fits(plan)
+
+Report is Bytes
+
+pub fn Report.to_bytes(self) -> List<u8> {
+  var out = copy format_tag.bytes
+  bytes.encode_to(self, edit out)
+  envelope.seal(edit out)
+  out
+}
+
+pub fn Report.from_bytes(input: [u8]) -> Report fails Unreadable {
+  bytes.try_decode<Report>(envelope.open(format_tag, input)) else fail :damaged
+}
