@@ -9,6 +9,7 @@ must only panic explicitly
 import bytes { Bytes }
 import ./batch { Batch }
 import ./cell
+import ./collector
 import ./cut { Cut }
 import ./edge { checked_node }
 import ./envelope
@@ -32,10 +33,15 @@ pub type Recovery = recovery.Recovery
 pub type Piece = recovery.Piece
 pub type Connection = recovery.Connection
 pub type SiteName = report.SiteName
+pub type ReportNumber = report.ReportNumber
 pub type Position = report.Position
 pub type Reporter = reporter.Reporter
 pub type EmptySiteName = reporter.EmptySiteName
 pub type OutOfNumbers = reporter.OutOfNumbers
+pub type Collector = collector.Collector
+pub type Answer = collector.Answer
+pub type Refusal = collector.Refusal
+pub type SiteStatus = collector.SiteStatus
 
 // One step of a stream. Edges are undirected, so the two nodes can come in either order.
 pub type Update = add(Int, Int) | remove(Int, Int)

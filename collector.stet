@@ -1,0 +1,61 @@
+// Keeps a running picture of a graph from sites' reports, which may be repeated, reordered or lost.
+
+import ./connectivity { Sketch }
+import ./plan { Plan }
+import ./report { Position, Report, ReportNumber, SiteName }
+import ./site { Site }
+
+// What became of a report. One that's a repeat or is refused changes nothing.
+pub type Answer = counted | waiting | repeat | refused(Refusal)
+
+pub type Refusal = damaged | not_a_report | other_plan
+
+pub Refusal is Shown {
+  fn text(self) -> Text {
+    match self {
+      :damaged => "the report is damaged or cut short"
+      :not_a_report => "this isn't a report that this version can read"
+      :other_plan => "the report has another plan"
+    }
+  }
+}
+
+// The number of a site's last counted report, and those that are waiting, in ascending order.
+pub data SiteStatus { name: SiteName, position: Position, waiting: List<ReportNumber> }
+
+pub type Collector { pub readonly plan: Plan, by_name: Map<SiteName, Site> }
+  claim every _, known in @by_name { known.fits(@plan) }
+
+pub Collector is Equal
+
+pub fn Collector.new(plan: Plan) -> Collector { Collector { plan, by_name: Map() } }
+
+// Takes in the bytes of one report.
+pub fn Collector.receive(edit self, input: [u8]) -> Answer {
+  arrived = Report.from_bytes(input) catch reason {
+    return :refused(if reason is :unknown_format { :not_a_report } else { :damaged })
+  }
+
+  if arrived.plan != @plan { return :refused(:other_plan) }
+  edit sender = @by_name.get_or_insert(arrived.site, Site())
+  sender.receive(arrived)
+}
+
+// Returns the sketch of all that's been counted. Each call adds up the sites' sums afresh.
+pub fn Collector.sketch(self) -> Sketch {
+  var combined = Sketch(@plan)
+  for _, known in @by_name { combined.merge_sparse(known.counted) }
+  combined
+}
+
+// Returns the sites that it has heard from, in order of name.
+pub fn Collector.sites(self) -> List<SiteStatus> {
+  var listed = @by_name.map((name, known) => SiteStatus {
+    name,
+    position: known.position,
+    waiting: known.waiting_numbers(),
+  })
+
+  listed.sort_by(status => status.name[..])
+  listed
+}
