@@ -8,7 +8,7 @@ import ./site { Site }
 // What became of a report. One that's a repeat or is refused changes nothing.
 pub type Answer = counted | waiting | repeat | refused(Refusal)
 
-pub type Refusal = damaged | not_a_report | other_plan
+pub type Refusal = damaged | not_a_report | other_plan | dropped_site
 
 pub Refusal is Shown {
   fn text(self) -> Text {
@@ -16,6 +16,7 @@ pub Refusal is Shown {
       :damaged => "the report is damaged or cut short"
       :not_a_report => "this isn't a report that this version can read"
       :other_plan => "the report has another plan"
+      :dropped_site => "the report is from a site that was dropped"
     }
   }
 }
@@ -23,12 +24,12 @@ pub Refusal is Shown {
 // The number of a site's last counted report, and those that are waiting, in ascending order.
 pub data SiteStatus { name: SiteName, position: Position, waiting: List<ReportNumber> }
 
-pub type Collector { pub readonly plan: Plan, by_name: Map<SiteName, Site> }
-  claim every _, known in @by_name { known.fits(@plan) }
+pub type Collector { pub readonly plan: Plan, by_name: Map<SiteName, Site>, barred: Set<Text> }
+  claim every name, known in @by_name { known.fits(@plan) and not @barred.has(name) }
 
 pub Collector is Equal
 
-pub fn Collector.new(plan: Plan) -> Collector { Collector { plan, by_name: Map() } }
+pub fn Collector.new(plan: Plan) -> Collector { Collector { plan, by_name: Map(), barred: Set() } }
 
 // Takes in the bytes of one report.
 pub fn Collector.receive(edit self, input: [u8]) -> Answer {
@@ -37,8 +38,15 @@ pub fn Collector.receive(edit self, input: [u8]) -> Answer {
   }
 
   if arrived.plan != @plan { return :refused(:other_plan) }
+  if @barred.has(arrived.site) { return :refused(:dropped_site) }
   edit sender = @by_name.get_or_insert(arrived.site, Site())
   sender.receive(arrived)
+}
+
+// Takes out all that was counted or is waiting for a site, and refuses its reports from now on.
+pub fn Collector.drop_site(edit self, name: Str) {
+  @by_name.swap_remove(name)
+  @barred.add(name)
 }
 
 // Returns the sketch of all that's been counted. Each call adds up the sites' sums afresh.
@@ -48,7 +56,7 @@ pub fn Collector.sketch(self) -> Sketch {
   combined
 }
 
-// Returns the sites that it has heard from, in order of name.
+// Returns the sites that it has heard from and not dropped, in order of name.
 pub fn Collector.sites(self) -> List<SiteStatus> {
   var listed = @by_name.map((name, known) => SiteStatus {
     name,
