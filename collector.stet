@@ -1,9 +1,14 @@
 // Keeps a running picture of a graph from sites' reports, which may be repeated, reordered or lost.
 
+import bytes { Bytes }
 import ./connectivity { Sketch }
+import ./envelope { UnreadableSave }
 import ./plan { Plan }
 import ./report { Position, Report, ReportNumber, SiteName }
 import ./site { Site }
+
+// The digit has to change whenever a sketch's does.
+const format_tag = "CSC1"
 
 // What became of a report. One that's a repeat or is refused changes nothing.
 pub type Answer = counted | waiting | repeat | refused(Refusal)
@@ -28,6 +33,7 @@ pub type Collector { pub readonly plan: Plan, by_name: Map<SiteName, Site>, barr
   claim every name, known in @by_name { known.fits(@plan) and not @barred.has(name) }
 
 pub Collector is Equal
+Collector is Bytes
 
 pub fn Collector.new(plan: Plan) -> Collector { Collector { plan, by_name: Map(), barred: Set() } }
 
@@ -66,4 +72,16 @@ pub fn Collector.sites(self) -> List<SiteStatus> {
 
   listed.sort_by(status => status.name[..])
   listed
+}
+
+// Returns bytes to save, which include the waiting reports and the barred names.
+pub fn Collector.to_bytes(self) -> List<u8> {
+  var out = copy format_tag.bytes
+  bytes.encode_to(self, edit out)
+  envelope.seal(edit out)
+  out
+}
+
+pub fn Collector.from_bytes(input: [u8]) -> Collector fails UnreadableSave {
+  bytes.try_decode<Collector>(envelope.open_save(format_tag, input)) else fail :damaged
 }

@@ -42,6 +42,7 @@ pub type Collector = collector.Collector
 pub type Answer = collector.Answer
 pub type Refusal = collector.Refusal
 pub type SiteStatus = collector.SiteStatus
+pub type UnreadableSave = envelope.UnreadableSave
 
 // One step of a stream. Edges are undirected, so the two nodes can come in either order.
 pub type Update = add(Int, Int) | remove(Int, Int)

@@ -4,6 +4,18 @@
 import crc
 import ./connectivity { Unreadable }
 
+// Why bytes couldn't be read as a saved reporter or collector.
+pub type UnreadableSave = unknown_format | damaged
+
+pub UnreadableSave is Shown {
+  fn text(self) -> Text {
+    match self {
+      :unknown_format => "this isn't the right kind of save, or is from another version"
+      :damaged => "the save is damaged or cut short"
+    }
+  }
+}
+
 // Ends `out`, which starts with its tag, with a checksum.
 pub fn seal(edit out: List<u8>) { out.put_le32(crc.crc32c(0, out)) }
 
@@ -13,4 +25,13 @@ pub fn open(tag: [u8], input: [u8]) -> [u8] fails Unreadable {
   end = input.size - 4
   if end < tag.size or input.le32(end) != crc.crc32c(0, input[..end]) { fail :damaged }
   input[tag.size..end]
+}
+
+pub fn open_save(tag: [u8], input: [u8]) -> [u8] fails UnreadableSave {
+  open(tag, input) catch reason {
+    match reason {
+      :unknown_format => fail :unknown_format
+      :damaged => fail :damaged
+    }
+  }
 }

@@ -1,10 +1,15 @@
 // Takes one site's updates, and cuts numbered reports of them.
 
+import bytes { Bytes }
 import ./connectivity { Update }
 import ./edge { UnknownNode }
+import ./envelope { UnreadableSave }
 import ./plan { Plan }
 import ./report { Position, Report, SiteName }
 import ./sparse { SparseSketch }
+
+// The digit has to change whenever a sketch's does.
+const format_tag = "CSS1"
 
 pub data EmptySiteName {}
 
@@ -29,6 +34,7 @@ pub type Reporter {
   claim @reported.fits(@plan) and @unreported.fits(@plan)
 
 pub Reporter is Equal
+Reporter is Bytes
 
 pub fn Reporter.new(plan: Plan, site: Str) -> Reporter fails EmptySiteName {
   if site.is_empty() { fail EmptySiteName {} }
@@ -71,6 +77,18 @@ pub fn Reporter.cut_full_report(edit self) -> List<u8> fails OutOfNumbers {
     kind: :full,
     sums: @reported.sorted(),
   }.to_bytes()
+}
+
+// Returns bytes to save, which include the updates that haven't been reported yet.
+pub fn Reporter.to_bytes(self) -> List<u8> {
+  var out = copy format_tag.bytes
+  bytes.encode_to(self, edit out)
+  envelope.seal(edit out)
+  out
+}
+
+pub fn Reporter.from_bytes(input: [u8]) -> Reporter fails UnreadableSave {
+  bytes.try_decode<Reporter>(envelope.open_save(format_tag, input)) else fail :damaged
 }
 
 // Takes the next number, and returns the sums of the updates that are newly reported under it.

@@ -1,5 +1,6 @@
 // What a collector keeps for one site, and the rules for when its reports are counted.
 
+import bytes { Bytes }
 import ./collector { Answer }
 import ./field { Residue }
 import ./plan { Plan }
@@ -20,6 +21,7 @@ pub type Site {
   }
 
 pub Site is Equal
+pub Site is Bytes
 
 pub fn Site.new() -> Site {
   Site { position: 0, counted: SparseSketch(), waiting: Map() }

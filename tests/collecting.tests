@@ -50,9 +50,10 @@ test "sites are listed in order of name, with their waiting numbers ascending" {
 test "a report that followed other updates waits, until a full report mends things" {
   var reporter = Reporter(six_nodes(), "a"), collector = Collector(six_nodes())
   expect collector.receive(report(edit reporter, [:add(0, 1)])) == :counted
-  var restored = copy reporter
+  saved = reporter.to_bytes()
   expect collector.receive(report(edit reporter, [:add(1, 2)])) == :counted
 
+  var restored = Reporter.from_bytes(saved)
   expect collector.receive(report(edit restored, [:add(2, 3)])) == :repeat
   expect collector.receive(report(edit restored, [:add(3, 4)])) == :waiting
   expect collector.sites() == [status("a", 2, [3])]

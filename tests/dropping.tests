@@ -14,6 +14,9 @@ test "dropping a site takes out its edges, and leaves another's copy of one" {
   expect collector.sites() == [status("b", 1)]
   expect pieces(collector) == [[0, 1], [2, 3], [4], [5]]
   expect collector.receive(first) == :refused(:dropped_site)
+
+  var restored = Collector.from_bytes(collector.to_bytes())
+  expect restored.receive(first) == :refused(:dropped_site)
 }
 
 test "dropping the site that added an edge leaves another's removal unmatched" {
