@@ -1,0 +1,149 @@
+// Compares a collector with a plain one that keeps every update, over links that repeat, reorder
+// and lose reports, from sites that are sometimes restored from old saves.
+
+import connectivity { Answer, Collector, Plan, Reporter, SiteStatus }
+import random
+import ./model { edge_counts }
+import ./sites { status }
+import ./streams { Step, node_count, sketch_of }
+
+data PlainReport { site: Text, number: Int, is_full: Bool, earlier: List<Step>, recent: List<Step> }
+data PlainSite { position: Int = 0, counted: List<Step> = [], waiting: List<PlainReport> = [] }
+data PlainCollector { by_name: Map<Text, PlainSite> = Map(), dropped: List<Text> = [] }
+
+fn are_the_same_updates(a: [Step], b: [Step]) -> Bool {
+  edge_counts(a).filter((_, count) => count != 0) == edge_counts(b).filter((_, count) => count != 0)
+}
+
+fn PlainSite.comes_next(self, sent: PlainReport) -> Bool {
+  sent.number == @position + 1 and are_the_same_updates(sent.earlier, @counted)
+}
+
+fn PlainSite.count(edit self, sent: PlainReport) {
+  @counted = if sent.is_full { sent.earlier + sent.recent } else { @counted + sent.recent }
+  @position = sent.number
+  @waiting.retain(other => other.number > sent.number)
+  if @waiting.first_where(other => @comes_next(other)) is some(next) { @count(next) }
+}
+
+fn PlainCollector.receive(edit self, sent: PlainReport) -> Answer {
+  if @dropped.has(sent.site) { return :refused(:dropped_site) }
+  edit site = @by_name.get_or_insert(sent.site, PlainSite {})
+  if sent.number <= site.position { return :repeat }
+  if not sent.is_full and site.waiting.any(other => other.number == sent.number) { return :repeat }
+  if sent.is_full or site.comes_next(sent) {
+    site.count(sent)
+    return :counted
+  }
+
+  site.waiting.push(sent)
+  :waiting
+}
+
+fn PlainCollector.sites(self) -> List<SiteStatus> {
+  @by_name.keys().sorted().map(name => {
+    site = @by_name[name]
+    status(name, site.position, site.waiting.map(sent => sent.number).sorted())
+  })
+}
+
+// A reporter, beside a plain record of what it was given.
+data Sender {
+  reporter: Reporter,
+  number: Int = 0,
+  earlier: List<Step> = [],
+  recent: List<Step> = [],
+}
+
+fn Sender.cut(edit self, is_full: Bool) -> (List<u8>, PlainReport) {
+  sent = if is_full { @reporter.cut_full_report() } else { @reporter.cut_change_report() }
+  @number += 1
+  plain = PlainReport {
+    site: @reporter.site,
+    number: @number,
+    is_full,
+    earlier: @earlier,
+    recent: @recent,
+  }
+
+  @earlier.append(replace(edit @recent, []))
+  (sent, plain)
+}
+
+// Drawing from four nodes makes it likely that different streams leave the same counts.
+fn Sender.take_updates(edit self, edit rng: random.Rng) {
+  steps = List.filled_by(rng.below(3), _ => Step {
+    a: rng.below(4),
+    b: rng.below(4),
+    is_removal: rng.chance(0.4),
+  })
+
+  @recent.extend(steps)
+  if rng.chance(0.5) {
+    @reporter.apply_all(steps.map(step => step.update()))
+  } else {
+    for step in steps { @reporter.apply(step.update()) }
+  }
+}
+
+test "a collector agrees with a plain one, whatever the links and the sites do" (seed: u64) {
+  plan = Plan { node_count, seed, rounds: 2 }
+  var rng = random.new(seed), collector = Collector(plan), plain = PlainCollector {}
+  var senders = ["c", "a", "b"].map(name => Sender { reporter: Reporter(plan, name) })
+  var saves = copy senders, in_flight = List<(List<u8>, PlainReport)>()
+  for _ in 0..400 {
+    at = rng.below(senders.size)
+    match rng.below(200) {
+      0..=69 => {
+        senders[at].take_updates(edit rng)
+        if rng.chance(0.8) { in_flight.push(senders[at].cut(is_full: rng.chance(0.15))) }
+      }
+      70..=174 => if not in_flight.is_empty() {
+        chosen = rng.below(in_flight.size)
+        (sent, plain_sent) = in_flight[chosen]
+        if rng.chance(0.95) { expect collector.receive(sent) == plain.receive(plain_sent) }
+        if rng.chance(0.6) { in_flight.swap_remove(chosen) }
+      }
+      175..=187 => {
+        reporter = Reporter.from_bytes(senders[at].reporter.to_bytes())
+        saves[at] = Sender { ..senders[at], reporter }
+      }
+      188..=193 => senders[at] = saves[at]
+      194..=198 => collector = Collector.from_bytes(collector.to_bytes())
+      else => {
+        name = senders[at].reporter.site
+        collector.drop_site(name)
+        plain.by_name.swap_remove(name)
+        plain.dropped.push(name)
+      }
+    }
+
+    expect collector.sites() == plain.sites()
+    counted = plain.by_name.values().flat_map(site => copy site.counted)
+    expect collector.sketch() == sketch_of(plan, counted)
+  }
+}
+
+// This is the trouble that the ticket measured, and it doesn't use the plain collector.
+test "four sites' reports, shuffled and partly repeated, give the sketch of all their updates" (
+  seed: u64,
+) {
+  plan = Plan { node_count, seed, rounds: 2 }
+  var rng = random.new(seed), reports = List<List<u8>>(), everything = List<Step>()
+  for name in ["a", "b", "c", "d"] {
+    var sender = Sender { reporter: Reporter(plan, name) }
+    for _ in 0..25 {
+      sender.take_updates(edit rng)
+      (sent, _) = sender.cut(is_full: false)
+      reports.grow_by(if rng.chance(0.1) { 2 } else { 1 }, sent)
+    }
+
+    everything.extend(sender.earlier)
+  }
+
+  rng.shuffle(edit reports)
+  var collector = Collector(plan)
+  for sent in reports { _ = collector.receive(sent) }
+  expect collector.sites() == ["a", "b", "c", "d"].map(name => status(name, 25))
+  expect collector.sketch() == sketch_of(plan, everything)
+}
