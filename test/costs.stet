@@ -1,0 +1,70 @@
+// Checks that reports cost by the nodes that they touch, on a plan with a million nodes.
+
+import connectivity { Collector, Plan, Reporter, Sketch, Update }
+
+fn count(edit collector: Collector, sent: [u8]) {
+  if collector.receive(sent) != :counted { panic("a report wasn't counted") }
+}
+
+fn check_sizes(plan: Plan) {
+  var reporter = Reporter(plan, "a"), collector = Collector(plan)
+  empty = reporter.cut_change_report()
+  reporter.add(1, 2)
+  one_edge = reporter.cut_change_report()
+  Console.print("no updates take {empty.size} bytes, and one edge takes {one_edge.size}")
+  if empty.size >= 200 or one_edge.size >= 10_000 { panic("a report is too large") }
+  count(edit collector, empty)
+  count(edit collector, one_edge)
+}
+
+fn check_many_sites(plan: Plan) {
+  var reports = List<List<u8>>(), whole = Sketch(plan)
+  for site in 0..1000 {
+    var reporter = Reporter(plan, "site {site}")
+    update: Update = :add(site * 1000, site * 1000 + 999)
+    reporter.apply(update)
+    whole.apply(update)
+    reports.push(reporter.cut_change_report())
+  }
+
+  start = Clock.monotonic()
+  var collector = Collector(plan)
+  for sent in reports { count(edit collector, sent) }
+  combined = collector.sketch()
+  elapsed = Clock.monotonic() - start
+  Console.print("1,000 sites take {elapsed.ms()} ms")
+  if elapsed >= 1s { panic("a thousand sites took too long") }
+  if combined != whole { panic("the sites' sketch is wrong") }
+}
+
+// An edge moves along the nodes, so the site only ever has one. Its save shows what's kept for it.
+fn check_many_reports(plan: Plan) {
+  var reporter = Reporter(plan, "a"), collector = Collector(plan)
+  reporter.add(0, 1)
+  for node in 1..20_000 {
+    reporter.apply_all([:remove(node - 1, node), :add(node, node + 1)])
+    count(edit collector, reporter.cut_change_report())
+  }
+
+  if collector.to_bytes().size >= 10_000 { panic("counted reports still take room") }
+}
+
+// If each report had to look through those that wait, this would take minutes.
+fn check_long_backlog(plan: Plan) {
+  var reporter = Reporter(plan, "a"), collector = Collector(plan)
+  late = reporter.cut_change_report()
+  for _ in 0..300_000 {
+    if collector.receive(reporter.cut_change_report()) != :waiting { panic("a report didn't wait") }
+  }
+
+  count(edit collector, late)
+  if collector.sites()[0].position != reporter.last_number { panic("the backlog wasn't counted") }
+}
+
+fn main() {
+  plan = Plan(1_000_000, 5)
+  check_sizes(plan)
+  check_many_sites(plan)
+  check_many_reports(plan)
+  check_long_backlog(plan)
+}
