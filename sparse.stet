@@ -75,6 +75,7 @@ pub fn SparseSketch.add_to(self, edit rows: [Row], plan: Plan) {
 
 fn SparseSketch.add_to_row(edit self, node: Node, change: Cell, placement: u64, rounds: Rounds) {
   edit own = @rows.get_or_insert(node, Row.new())
+  own.prefetch(placement, rounds)
   own.add(change, placement, rounds)
   if own.is_empty() { @rows.swap_remove(node) }
 }
