@@ -8,7 +8,7 @@ import ./edge { Edge, Node, UnknownNode, checked_node }
 import ./field { prime }
 import ./plan { Plan, max_nodes }
 import ./row { Row }
-import ./sums { Slot, sum_at }
+import ./sums { Slot, sparse_sum_at, sum_at }
 
 // This is enough to keep the cores busy when some nodes have far more updates than others.
 const part_count = 256
@@ -24,6 +24,8 @@ pub fn Batch.new(updates: [Update], plan: Plan) -> Batch fails UnknownNode {
   claim if succeeds {
     every slot: Slot { result.total(plan, slot) == sums.total(updates, plan, slot) }
   }
+
+  claim if succeeds { result.fits(plan) }
 
   var pending = Batch {}
   for at, update in updates {
@@ -77,17 +79,128 @@ pub fn Batch.apply_to(take self, edit rows: [Row], plan: Plan) {
 
 // Does the same to a sketch that leaves out its empty rows, in time that follows the batch's size.
 pub fn Batch.apply_to_sparse(take self, edit rows: Map<Node, Row>, plan: Plan) {
+  claim every slot: Slot {
+    sparse_sum_at(rows, slot)
+      == (sparse_sum_at(old rows, slot) + (old self).total(plan, slot)) % prime
+  }
+
+  claim if every _, own in old rows { not own.is_empty() } {
+    every _, own in rows { not own.is_empty() }
+  }
+
+  claim if (old self).fits(plan)
+      and every node, own in old rows { node < plan.node_count and own.fits(plan.rounds) } {
+    every node, own in rows { node < plan.node_count and own.fits(plan.rounds) }
+  }
+
   var halves = take @halves
   halves.sort_by_int(half => half.node)
   var nodes: List<Node> = halves.map(half => Int(half.node))
   nodes.dedup()
 
   // The cores can't share the map, so the rows are moved out of it while they change.
-  var touched = List<Row>()
-  for node in nodes { touched.push(rows.swap_remove(node) else Row.new()) }
-  touched.parallel_chunks(1, (at, edit part) => apply_to_part(halves, edit part, nodes[at], plan))
-  for at, own in take touched {
-    if not own.is_empty() { rows[nodes[at]] = own }
+  var touched = take_out(edit rows, nodes)
+  apply_to_nodes(halves, edit touched, nodes, plan)
+  put_back(edit rows, nodes, touched)
+  prove every slot: Slot { total(halves, plan, slot) == (old self).total(plan, slot) }
+  prove every half in halves { nodes.has(Int(half.node)) }
+  prove every node in nodes {
+    every slot: Slot {
+      if slot.node == node {
+        sparse_sum_at(rows, slot)
+          == (sparse_sum_at(old rows, slot) + total(halves, plan, slot)) % prime
+      }
+    }
+  }
+
+  prove every slot: Slot {
+    if every node in nodes { node != slot.node } {
+      sparse_sum_at(rows, slot) == sparse_sum_at(old rows, slot)
+    }
+  }
+
+  prove every slot: Slot {
+    if every node in nodes { node != slot.node } { total(halves, plan, slot) == 0 }
+  }
+}
+
+fn take_out(edit rows: Map<Node, Row>, nodes: [Node]) -> List<Row> {
+  proved require nodes.all_distinct(node => node)
+  claim result.size == nodes.size
+  claim every at, node in nodes {
+    if (old rows).get(node) is some(own) { result[at] == own } else { result[at].is_empty() }
+  }
+
+  claim every node: Node {
+    if nodes.has(node) { not rows.has(node) } else { rows.get(node) == (old rows).get(node) }
+  }
+
+  var taken = List<Row>()
+  for done, next in nodes {
+    invariant taken.size == done
+    invariant every at, node in nodes[..done] {
+      if (old rows).get(node) is some(own) { taken[at] == own } else { taken[at].is_empty() }
+    }
+
+    invariant every node: Node {
+      if nodes[..done].has(node) {
+        not rows.has(node)
+      } else {
+        rows.get(node) == (old rows).get(node)
+      }
+    }
+
+    taken.push(rows.swap_remove(next) else Row.new())
+  }
+
+  taken
+}
+
+// Puts each row under its node, unless it's empty.
+fn put_back(edit rows: Map<Node, Row>, nodes: [Node], take touched: List<Row>) {
+  proved require nodes.all_distinct(node => node) and touched.size == nodes.size
+  proved require every node in nodes { not rows.has(node) }
+  claim every at, own in old touched {
+    if own.is_empty() { not rows.has(nodes[at]) } else { rows.get(nodes[at]) == own }
+  }
+
+  claim every node: Node { nodes.has(node) or rows.get(node) == (old rows).get(node) }
+
+  for done, next in take touched {
+    invariant every at, own in (old touched)[..done] {
+      if own.is_empty() { not rows.has(nodes[at]) } else { rows.get(nodes[at]) == own }
+    }
+
+    invariant every node: Node {
+      nodes[..done].has(node) or rows.get(node) == (old rows).get(node)
+    }
+
+    if not next.is_empty() { rows[nodes[done]] = next }
+  }
+}
+
+// Applies the sorted `halves` to `touched`, which has a row for each of `nodes`.
+fn apply_to_nodes(halves: [HalfUpdate], edit touched: [Row], nodes: [Node], plan: Plan) {
+  proved require halves.sorted((a, b) => a.node < b.node) and touched.size == nodes.size
+  claim every at, own in touched { has_gained((old touched)[at], own, nodes[at], halves, plan) }
+
+  touched.parallel_chunks(1, (done, edit part) => {
+    invariant every at in done..touched.size { identical(touched[at], (old touched)[at]) }
+    invariant every at in 0..min(done, touched.size) {
+      has_gained((old touched)[at], touched[at], nodes[at], halves, plan)
+    }
+
+    apply_to_part(halves, edit part, nodes[done], plan)
+  })
+}
+
+// Whether `after` is what `halves` make of a node's row.
+spec fn has_gained(before: Row, after: Row, node: Node, halves: [HalfUpdate], plan: Plan) -> Bool {
+  (not before.fits(plan.rounds) or after.fits(plan.rounds)) and every slot: Slot {
+    if slot.node == node {
+      slot.part.within(after.at(slot.index))
+        == (slot.part.within(before.at(slot.index)) + total(halves, plan, slot)) % prime
+    }
   }
 }
 
@@ -102,6 +215,10 @@ fn apply_to_part(halves: [HalfUpdate], edit part: [Row], first_node: Size, plan:
             + total(halves, plan, slot)
         ) % prime
     }
+  }
+
+  claim every at, own in part {
+    if (old part)[at].fits(plan.rounds) { own.fits(plan.rounds) }
   }
 
   start = halves.partition_point(half => half.node < first_node)
@@ -140,6 +257,10 @@ fn HalfUpdate.apply_to(self, edit row: Row, plan: Plan) {
   added = changed.cell(plan.seed)
   change = if @is_addition == (@node < @other) { added } else { added.negated() }
   row.add(change, changed.placement(plan.seed), plan.rounds)
+}
+
+pub spec fn Batch.fits(self, plan: Plan) -> Bool {
+  every half in @halves { half.node < plan.node_count }
 }
 
 // What the batch adds to one sum, modulo the prime.

@@ -218,6 +218,10 @@ internal fn Update.ends(self) -> (Int, Int) {
 
 internal fn Sketch.merge_sparse(edit self, other: SparseSketch) {
   proved require other.fits(@plan)
+  claim @plan == old @plan
+  claim every slot: Slot {
+    @sum_at(slot) == ((old self).sum_at(slot) + other.sum_at(slot)) % prime
+  }
 
   other.add_to(edit @rows, @plan)
 }

@@ -20,7 +20,6 @@ pub type Position = Int where it >= 0
 pub type Kind = full | change(Residue)
 
 pub data Report { plan: Plan, site: SiteName, number: ReportNumber, kind: Kind, sums: SparseSketch }
-  where sums.fits(plan)
 
 Report is Bytes
 
@@ -32,5 +31,9 @@ pub fn Report.to_bytes(self) -> List<u8> {
 }
 
 pub fn Report.from_bytes(input: [u8]) -> Report fails Unreadable {
-  bytes.try_decode<Report>(envelope.open(format_tag, input)) else fail :damaged
+  claim if succeeds { result.sums.fits(result.plan) }
+
+  arrived = bytes.try_decode<Report>(envelope.open(format_tag, input)) else fail :damaged
+  if not arrived.sums.fits(arrived.plan) { fail :damaged }
+  arrived
 }

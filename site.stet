@@ -34,6 +34,10 @@ pub fn Site.fits(self, plan: Plan) -> Bool {
 pub fn Site.waiting_numbers(self) -> List<ReportNumber> { @waiting.keys().sorted() }
 
 pub fn Site.receive(edit self, take arrived: Report) -> Answer {
+  claim if (old self).fits(old arrived.plan) and old arrived.sums.fits(old arrived.plan) {
+    @fits(old arrived.plan)
+  }
+
   number = arrived.number
   if number <= @position { return :repeat }
 

@@ -5,10 +5,10 @@ import ./batch { Batch }
 import ./cell { Cell }
 import ./connectivity { Update }
 import ./edge { Edge, Node, UnknownNode, checked_node }
-import ./field { Residue }
-import ./plan { Plan, Rounds }
+import ./field { Residue, prime }
+import ./plan { Plan, Rounds, max_nodes }
 import ./row { Row }
-import ./sums
+import ./sums { Slot }
 
 // The rows of a sketch, without those that are all zeros. Its owner keeps the plan.
 pub type SparseSketch {
@@ -23,7 +23,11 @@ pub type SparseSketch {
 pub SparseSketch is Equal
 pub SparseSketch is Bytes
 
-pub fn SparseSketch.new() -> SparseSketch { SparseSketch { rows: Map(), fingerprint: 0 } }
+pub fn SparseSketch.new() -> SparseSketch {
+  claim every slot: Slot { result.sum_at(slot) == 0 }
+
+  SparseSketch { rows: Map(), fingerprint: 0 }
+}
 
 // Whether these could be the sums of a stream with this plan.
 pub fn SparseSketch.fits(self, plan: Plan) -> Bool {
@@ -31,6 +35,15 @@ pub fn SparseSketch.fits(self, plan: Plan) -> Bool {
 }
 
 pub fn SparseSketch.apply(edit self, update: Update, plan: Plan) fails UnknownNode {
+  claim fails == not sums.has_known_nodes(update, plan)
+  claim if fails { identical(self, old self) }
+  claim if (old self).fits(plan) { @fits(plan) }
+  claim if succeeds {
+    every slot: Slot {
+      @sum_at(slot) == ((old self).sum_at(slot) + sums.share(update, plan, slot)) % prime
+    }
+  }
+
   (a, b) = update.ends()
   changed = Edge.between(checked_node(a, plan), checked_node(b, plan)) else return
   added = changed.cell(plan.seed)
@@ -42,6 +55,15 @@ pub fn SparseSketch.apply(edit self, update: Update, plan: Plan) fails UnknownNo
 }
 
 pub fn SparseSketch.apply_all(edit self, updates: [Update], plan: Plan) fails UnknownNode {
+  claim fails == not updates.all(update => sums.has_known_nodes(update, plan))
+  claim if fails { identical(self, old self) }
+  claim if (old self).fits(plan) { @fits(plan) }
+  claim if succeeds {
+    every slot: Slot {
+      @sum_at(slot) == ((old self).sum_at(slot) + sums.total(updates, plan, slot)) % prime
+    }
+  }
+
   Batch(updates, plan).apply_to_sparse(edit @rows, plan)
   for update in updates {
     @fingerprint = field.add(@fingerprint, fingerprint_of(update, plan))
@@ -50,7 +72,25 @@ pub fn SparseSketch.apply_all(edit self, updates: [Update], plan: Plan) fails Un
 
 // This takes time by the size of `other` alone.
 pub fn SparseSketch.merge(edit self, other: SparseSketch) {
+  claim every slot: Slot {
+    @sum_at(slot) == ((old self).sum_at(slot) + other.sum_at(slot)) % prime
+  }
+
+  claim @fingerprint == (old @fingerprint + other.fingerprint) % prime
+  claim every plan: Plan {
+    if (old self).fits(plan) and other.fits(plan) { @fits(plan) }
+  }
+
   for node, theirs in other.rows {
+    invariant every slot: Slot {
+      @sum_at(slot)
+        == if slot.node < max_nodes and _rest.has(slot.node) {
+          (old self).sum_at(slot)
+        } else {
+          ((old self).sum_at(slot) + other.sum_at(slot)) % prime
+        }
+    }
+
     edit own = @rows.get_or_insert(node, Row.new())
     own.merge(theirs)
     if own.is_empty() { @rows.swap_remove(node) }
@@ -61,6 +101,12 @@ pub fn SparseSketch.merge(edit self, other: SparseSketch) {
 
 // Returns the same sums in order of node, so that equal ones are written as the same bytes.
 pub fn SparseSketch.sorted(take self) -> SparseSketch {
+  claim every slot: Slot { result.sum_at(slot) == (old self).sum_at(slot) }
+  claim result.fingerprint == old @fingerprint
+  claim every plan: Plan {
+    if (old self).fits(plan) { result.fits(plan) }
+  }
+
   var pairs = (take @rows).into_list()
   pairs.sort_by_int(pair => pair.0)
   SparseSketch { rows: Map.of_pairs(pairs), fingerprint: @fingerprint }
@@ -69,11 +115,36 @@ pub fn SparseSketch.sorted(take self) -> SparseSketch {
 // Adds these sums to the rows of a whole sketch.
 pub fn SparseSketch.add_to(self, edit rows: [Row], plan: Plan) {
   proved require @fits(plan) and rows.size == plan.node_count
+  claim if sums.fits(plan, old rows) { sums.fits(plan, rows) }
+  claim every slot: Slot {
+    sums.sum_at(rows, slot.node, slot.index, slot.part)
+      == (sums.sum_at(old rows, slot.node, slot.index, slot.part) + @sum_at(slot)) % prime
+  }
 
-  for node, own in @rows { rows[node].merge(own) }
+  for node, own in @rows {
+    invariant every slot: Slot {
+      sums.sum_at(rows, slot.node, slot.index, slot.part)
+        == if slot.node < max_nodes and _rest.has(slot.node) {
+          sums.sum_at(old rows, slot.node, slot.index, slot.part)
+        } else {
+          (sums.sum_at(old rows, slot.node, slot.index, slot.part) + @sum_at(slot)) % prime
+        }
+    }
+
+    rows[node].merge(own)
+  }
 }
 
 fn SparseSketch.add_to_row(edit self, node: Node, change: Cell, placement: u64, rounds: Rounds) {
+  claim every slot: Slot {
+    @sum_at(slot)
+      == if slot.node == node and row.is_chosen(slot.index, placement, rounds) {
+        ((old self).sum_at(slot) + slot.part.within(change)) % prime
+      } else {
+        (old self).sum_at(slot)
+      }
+  }
+
   edit own = @rows.get_or_insert(node, Row.new())
   own.prefetch(placement, rounds)
   own.add(change, placement, rounds)
@@ -88,3 +159,5 @@ fn fingerprint_of(update: Update, plan: Plan) -> Residue {
   added = changed.cell(plan.seed).fingerprints
   if update is :add(_, _) { added } else { field.negate(added) }
 }
+
+pub spec fn SparseSketch.sum_at(self, slot: Slot) -> Int { sums.sparse_sum_at(@rows, slot) }

@@ -4,7 +4,7 @@ import ./cell { Cell }
 import ./connectivity { Update }
 import ./edge { Edge, Node }
 import ./field { prime }
-import ./plan { Plan }
+import ./plan { Plan, max_nodes }
 import ./row { Row }
 
 pub type Part = count | ids | fingerprints
@@ -28,6 +28,13 @@ pub spec fn fits(plan: Plan, rows: [Row]) -> Bool {
 // One of a node's sums, which is 0 if it isn't stored.
 pub spec fn sum_at(rows: [Row], node: Size, index: Int, part: Part) -> Int {
   if node < rows.size { part.within(rows[node].at(index)) } else { 0 }
+}
+
+// The same, in a sketch that leaves out its empty rows.
+pub spec fn sparse_sum_at(rows: Map<Node, Row>, slot: Slot) -> Int {
+  if slot.node >= max_nodes { return 0 }
+  own = rows.get(slot.node) else return 0
+  slot.part.within(own.at(slot.index))
 }
 
 pub spec fn group_total(rows: [Row], group: [Node], index: Int, part: Part) -> Int {
