@@ -3,6 +3,7 @@
 import bytes { Bytes }
 import ./collector { Answer }
 import ./field { Residue }
+import ./history as histories { History }
 import ./plan { Plan }
 import ./report { Position, Report, ReportNumber }
 import ./sparse { SparseSketch }
@@ -31,11 +32,35 @@ pub fn Site.fits(self, plan: Plan) -> Bool {
   @counted.fits(plan) and @waiting.all((_, change) => change.sums.fits(plan))
 }
 
-pub fn Site.waiting_numbers(self) -> List<ReportNumber> { @waiting.keys().sorted() }
+pub fn Site.waiting_numbers(self) -> List<ReportNumber> {
+  claim result.sorted((a, b) => a <= b)
+  claim every number: ReportNumber { result.has(number) == @is_waiting(number) }
+
+  @waiting.keys().sorted()
+}
 
 pub fn Site.receive(edit self, take arrived: Report) -> Answer {
-  claim if (old self).fits(old arrived.plan) and old arrived.sums.fits(old arrived.plan) {
-    @fits(old arrived.plan)
+  spec sent = old arrived
+
+  claim result == (old self).answer_to(sent)
+  claim if result == :repeat { identical(self, old self) }
+  claim if result == :waiting {
+    @position == old @position and identical(@counted, old @counted)
+  }
+
+  claim if result == :counted { @position >= sent.number }
+
+  // No report is forgotten until the position passes it, and none is made up.
+  claim every other: ReportNumber {
+    @is_waiting(other)
+      == (other > @position and ((old self).is_waiting(other) or other == sent.number))
+  }
+
+  claim if (old self).fits(sent.plan) and sent.sums.fits(sent.plan) { @fits(sent.plan) }
+  claim every history: History {
+    if (old self).is_true(history, sent.plan, sent.site) and histories.is_true(history, sent) {
+      @is_true(history, sent.plan, sent.site)
+    }
   }
 
   number = arrived.number
@@ -56,6 +81,25 @@ pub fn Site.receive(edit self, take arrived: Report) -> Answer {
   while @position.checked_add(1) is some(next)
       and @waiting.get(next) is some(change)
       and change.follows == @counted.fingerprint {
+    invariant if (old self).answer_to(sent) == :waiting {
+      @position == old @position
+        and identical(@counted, old @counted)
+        and every other, held in @waiting {
+          not (other - 1 == @position and held.follows == @counted.fingerprint)
+        }
+    } else {
+      number <= @position
+        or (number - 1 == @position
+          and @waiting.get(number) is some(held)
+          and held.follows == @counted.fingerprint)
+    }
+
+    invariant every history: History {
+      if (old self).is_true(history, sent.plan, sent.site) and histories.is_true(history, sent) {
+        @is_true(history, sent.plan, sent.site)
+      }
+    }
+
     @counted.merge(change.sums)
     @position = next
     @waiting.swap_remove(next)
@@ -64,4 +108,24 @@ pub fn Site.receive(edit self, take arrived: Report) -> Answer {
   // A long backlog shouldn't keep its room once it has been counted.
   if @waiting.is_empty() { @waiting.shrink_to_fit() }
   if number <= @position { :counted } else { :waiting }
+}
+
+pub spec fn Site.is_waiting(self, number: ReportNumber) -> Bool { @waiting.has(number) }
+
+pub spec fn Site.answer_to(self, sent: Report) -> Answer {
+  if sent.number <= @position { return :repeat }
+  match sent.kind {
+    :full => :counted
+    :change(_) if @is_waiting(sent.number) => :repeat
+    :change(follows) if sent.number == @position + 1 and follows == @counted.fingerprint => :counted
+    :change(_) => :waiting
+  }
+}
+
+// Whether what's counted is exactly the site's updates up to its position, and what waits is true.
+pub spec fn Site.is_true(self, history: History, plan: Plan, name: Text) -> Bool {
+  histories.is_up_to(history, plan, name, @position, @counted)
+    and every number, change in @waiting {
+      histories.is_change(history, plan, name, number, change.follows, change.sums)
+    }
 }
