@@ -1,11 +1,14 @@
 // Keeps a running picture of a graph from sites' reports, which may be repeated, reordered or lost.
 
 import bytes { Bytes }
-import ./connectivity { Sketch }
+import ./connectivity { Sketch, Update }
 import ./envelope { UnreadableSave }
+import ./field { prime }
+import ./history as histories { Checkpoint, History }
 import ./plan { Plan }
 import ./report { Position, Report, ReportNumber, SiteName }
 import ./site { Site }
+import ./sums { Slot }
 
 // The digit has to change whenever a sketch's does.
 const format_tag = "CSC1"
@@ -31,6 +34,9 @@ pub data SiteStatus { name: SiteName, position: Position, waiting: List<ReportNu
 
 pub type Collector { pub readonly plan: Plan, by_name: Map<SiteName, Site>, barred: Set<Text> }
   claim every name, known in @by_name { known.fits(@plan) and not @barred.has(name) }
+  claim every method {
+    @plan == old @plan and every name in old @barred { @barred.has(name) }
+  }
 
 pub Collector is Equal
 Collector is Bytes
@@ -39,6 +45,29 @@ pub fn Collector.new(plan: Plan) -> Collector { Collector { plan, by_name: Map()
 
 // Takes in the bytes of one report.
 pub fn Collector.receive(edit self, input: [u8]) -> Answer {
+  claim if result is :refused(_) | :repeat { identical(self, old self) }
+  claim identical(@barred, old @barred)
+  claim if Report.from_bytes(input) returns sent {
+    result == (old self).answer_to(sent)
+      and (result is :refused(_)
+        or (@by_name.get(sent.site) is some(sender)
+          and sender.has_received((old self).site_named(sent.site), sent)))
+      and every other: SiteName {
+        other == sent.site or identical(@by_name.get(other), (old @by_name).get(other))
+      }
+  } else {
+    result is :refused(:damaged | :not_a_report)
+  }
+
+  // This holds of any true report, so it doesn't matter which arrive, how often or in what order.
+  claim every history: History {
+    if (old self).is_true(history) {
+      if Report.from_bytes(input) returns sent {
+        result is :refused(_) or not histories.is_true(history, sent) or @is_true(history)
+      }
+    }
+  }
+
   arrived = Report.from_bytes(input) catch reason {
     return :refused(if reason is :unknown_format { :not_a_report } else { :damaged })
   }
@@ -51,12 +80,43 @@ pub fn Collector.receive(edit self, input: [u8]) -> Answer {
 
 // Takes out all that was counted or is waiting for a site, and refuses its reports from now on.
 pub fn Collector.drop_site(edit self, name: Str) {
+  claim every other: Text {
+    @barred.has(other) == (other == name or (old @barred).has(other))
+  }
+
+  claim every other: SiteName {
+    if other == name {
+      not @by_name.has(other)
+    } else {
+      identical(@by_name.get(other), (old @by_name).get(other))
+    }
+  }
+
+  claim every history: History {
+    if (old self).is_true(history) { @is_true(history) }
+  }
+
   @by_name.swap_remove(name)
   @barred.add(name)
 }
 
 // Returns the sketch of all that's been counted. Each call adds up the sites' sums afresh.
 pub fn Collector.sketch(self) -> Sketch {
+  claim result.plan == @plan
+  claim every slot: Slot {
+    result.sum_at(slot) == @by_name.values().sum(known => known.counted.sum_at(slot)) % prime
+  }
+
+  claim every history: History {
+    if @is_true(history) {
+      every slot: Slot {
+        result.sum_at(slot) == sums.total(@counted_updates(history), @plan, slot) % prime
+      }
+    }
+  } by {
+    sites_add_up(@by_name.entry_list(), history, @plan)
+  }
+
   var combined = Sketch(@plan)
   for _, known in @by_name { combined.merge_sparse(known.counted) }
   combined
@@ -64,6 +124,18 @@ pub fn Collector.sketch(self) -> Sketch {
 
 // Returns the sites that it has heard from and not dropped, in order of name.
 pub fn Collector.sites(self) -> List<SiteStatus> {
+  claim result.sorted((a, b) => a.name <= b.name)
+  claim every name, _ in @by_name {
+    any status in result { status.name == name }
+  }
+
+  claim every status in result {
+    @by_name.get(status.name) is some(known)
+      and status.position == known.position
+      and status.waiting.sorted((a, b) => a <= b)
+      and every number: ReportNumber { status.waiting.has(number) == known.is_waiting(number) }
+  }
+
   var listed = @by_name.map((name, known) => SiteStatus {
     name,
     position: known.position,
@@ -84,4 +156,41 @@ pub fn Collector.to_bytes(self) -> List<u8> {
 
 pub fn Collector.from_bytes(input: [u8]) -> Collector fails UnreadableSave {
   bytes.try_decode<Collector>(envelope.open_save(format_tag, input)) else fail :damaged
+}
+
+spec fn Collector.answer_to(self, sent: Report) -> Answer {
+  if sent.plan != @plan { return :refused(:other_plan) }
+  if @barred.has(sent.site) { return :refused(:dropped_site) }
+  @site_named(sent.site).answer_to(sent)
+}
+
+spec fn Collector.site_named(self, name: SiteName) -> Site { @by_name.get(name) else Site() }
+
+// Whether what's counted for each site is exactly its updates up to its position.
+internal spec fn Collector.is_true(self, history: History) -> Bool {
+  every name, known in @by_name { known.is_true(history, @plan, name) }
+}
+
+// Each listed site's updates up to its position, one site after another.
+internal spec fn Collector.counted_updates(self, history: History) -> [Update] {
+  updates_of(@by_name.entry_list(), history)
+}
+
+spec fn updates_of(entries: [MapEntry<SiteName, Site>], history: History) -> [Update] {
+  entries.flat_map(entry => histories.updates_at(history, Checkpoint {
+    site: entry.key,
+    number: entry.value.position,
+    fingerprint: entry.value.counted.fingerprint,
+  }))
+}
+
+proof fn sites_add_up(entries: [MapEntry<SiteName, Site>], history: History, plan: Plan) {
+  claim if every entry in entries { entry.value.is_true(history, plan, entry.key) } {
+    every slot: Slot {
+      entries.sum(entry => entry.value.counted.sum_at(slot)) % prime
+        == sums.total(updates_of(entries, history), plan, slot) % prime
+    }
+  }
+
+  if not entries.is_empty() { sites_add_up(entries[..entries.size - 1], history, plan) }
 }

@@ -1,9 +1,10 @@
 // Laws about several calls. This file is only here for its proofs, and users can't import it.
 
 import ./cell
-import ./connectivity { Edge, Node, Plan, Sketch, Update, same_sums_are_equal }
+import ./connectivity { Collector, Edge, Node, Plan, Sketch, Update, same_sums_are_equal }
 import ./edge
 import ./field { prime }
+import ./history { History }
 import ./plan { level_count }
 import ./sums { Part, Slot, has_known_nodes, share, total }
 
@@ -100,6 +101,20 @@ pub fn send(sketch: Sketch) -> Bool {
   claim succeeds and result
 
   Sketch.from_bytes(sketch.to_bytes()) == sketch
+}
+
+// A collector's sketch equals a plain one that was given each listed site's updates up to its
+// position, in any order. A new collector is true to every history, and stays so as it drops sites
+// and receives true reports.
+pub fn collect(collector: Collector, past: ProofOnly<History>, stream: [Update]) -> Bool {
+  proved require collector.is_true(past) and is_permutation(collector.counted_updates(past), stream)
+  claim fails == not stream.all(update => has_known_nodes(update, collector.plan))
+  claim if succeeds { result }
+
+  combined = collector.sketch()
+  plain = sketch_of(collector.plan, stream)
+  proof same_sums_are_equal(combined, plain)
+  combined == plain
 }
 
 // An edge cancels in a group that has both of its nodes, and isn't seen by one that has neither.

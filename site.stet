@@ -44,18 +44,7 @@ pub fn Site.receive(edit self, take arrived: Report) -> Answer {
 
   claim result == (old self).answer_to(sent)
   claim if result == :repeat { identical(self, old self) }
-  claim if result == :waiting {
-    @position == old @position and identical(@counted, old @counted)
-  }
-
-  claim if result == :counted { @position >= sent.number }
-
-  // No report is forgotten until the position passes it, and none is made up.
-  claim every other: ReportNumber {
-    @is_waiting(other)
-      == (other > @position and ((old self).is_waiting(other) or other == sent.number))
-  }
-
+  claim @has_received(old self, sent)
   claim if (old self).fits(sent.plan) and sent.sums.fits(sent.plan) { @fits(sent.plan) }
   claim every history: History {
     if (old self).is_true(history, sent.plan, sent.site) and histories.is_true(history, sent) {
@@ -119,6 +108,19 @@ pub spec fn Site.answer_to(self, sent: Report) -> Answer {
     :change(_) if @is_waiting(sent.number) => :repeat
     :change(follows) if sent.number == @position + 1 and follows == @counted.fingerprint => :counted
     :change(_) => :waiting
+  }
+}
+
+// Only a report that's counted moves the position. No report is forgotten until that passes it.
+pub spec fn Site.has_received(self, before: Site, sent: Report) -> Bool {
+  has_moved_rightly = if before.answer_to(sent) == :counted {
+    @position >= sent.number
+  } else {
+    @position == before.position and identical(@counted, before.counted)
+  }
+
+  has_moved_rightly and every other: ReportNumber {
+    @is_waiting(other) == (other > @position and (before.is_waiting(other) or other == sent.number))
   }
 }
 
