@@ -1,7 +1,7 @@
 // Laws about several calls. This file is only here for its proofs, and users can't import it.
 
 import ./cell
-import ./connectivity { Collector, Edge, Node, Plan, Sketch, Update, same_sums_are_equal }
+import ./connectivity { Collector, Edge, Node, Plan, Reporter, Sketch, Update, same_sums_are_equal }
 import ./edge
 import ./field { prime }
 import ./history { History }
@@ -101,6 +101,19 @@ pub fn send(sketch: Sketch) -> Bool {
   claim succeeds and result
 
   Sketch.from_bytes(sketch.to_bytes()) == sketch
+}
+
+// A reporter and a collector read back from their saves unchanged.
+pub fn save_reporter(reporter: Reporter) -> Bool {
+  claim succeeds and result
+
+  Reporter.from_bytes(reporter.to_bytes()) == reporter
+}
+
+pub fn save_collector(collector: Collector) -> Bool {
+  claim succeeds and result
+
+  Collector.from_bytes(collector.to_bytes()) == collector
 }
 
 // A collector's sketch equals a plain one that was given each listed site's updates up to its

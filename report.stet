@@ -24,9 +24,16 @@ pub data Report { plan: Plan, site: SiteName, number: ReportNumber, kind: Kind, 
 Report is Bytes
 
 pub fn Report.to_bytes(self) -> List<u8> {
+  claim if @sums.fits(@plan) { Report.from_bytes(result) == self }
+
   var out = copy format_tag.bytes
   bytes.encode_to(self, edit out)
+  spec contents = out[format_tag.size..]
+  prove bytes.spells(contents, self)
   envelope.seal(edit out)
+  prove envelope.open(format_tag, out) == contents
+  prove bytes.try_decode<Report>(contents) is not none
+  prove bytes.try_decode<Report>(contents) is some(back) and back == self
   out
 }
 

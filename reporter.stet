@@ -4,9 +4,12 @@ import bytes { Bytes }
 import ./connectivity { Update }
 import ./edge { UnknownNode }
 import ./envelope { UnreadableSave }
+import ./field { prime }
+import ./history as histories { History }
 import ./plan { Plan }
 import ./report { Position, Report, SiteName }
 import ./sparse { SparseSketch }
+import ./sums { Slot }
 
 // The digit has to change whenever a sketch's does.
 const format_tag = "CSS1"
@@ -32,11 +35,17 @@ pub type Reporter {
   unreported: SparseSketch,
 }
   claim @reported.fits(@plan) and @unreported.fits(@plan)
+  claim every method { @plan == old @plan and @site == old @site }
 
 pub Reporter is Equal
 Reporter is Bytes
 
 pub fn Reporter.new(plan: Plan, site: Str) -> Reporter fails EmptySiteName {
+  claim fails == site.is_empty()
+  claim if succeeds {
+    result.plan == plan and result.site == site and result.last_number == 0 and result.holds([], [])
+  }
+
   if site.is_empty() { fail EmptySiteName {} }
   Reporter { plan, site, last_number: 0, reported: SparseSketch(), unreported: SparseSketch() }
 }
@@ -46,16 +55,33 @@ pub fn Reporter.add(edit self, a: Int, b: Int) fails UnknownNode { @apply(:add(a
 pub fn Reporter.remove(edit self, a: Int, b: Int) fails UnknownNode { @apply(:remove(a, b)) }
 
 pub fn Reporter.apply(edit self, update: Update) fails UnknownNode {
+  claim fails == not sums.has_known_nodes(update, @plan)
+  claim if fails { identical(self, old self) } else { @has_taken(old self, [update]) }
+
   @unreported.apply(update, @plan)
 }
 
 // Applies all the updates, or none if one has an unknown node. This uses every core.
 pub fn Reporter.apply_all(edit self, updates: [Update]) fails UnknownNode {
+  claim fails == not updates.all(update => sums.has_known_nodes(update, @plan))
+  claim if fails { identical(self, old self) } else { @has_taken(old self, updates) }
+
   @unreported.apply_all(updates, @plan)
 }
 
 // Returns the next report, which covers the updates since the last one of either kind.
 pub fn Reporter.cut_change_report(edit self) -> List<u8> fails OutOfNumbers {
+  claim fails == (old @last_number == Int.max_value())
+  claim if fails {
+    identical(self, old self)
+  } else {
+    @has_cut(old self, Report.from_bytes(result))
+  }
+
+  claim if succeeds {
+    Report.from_bytes(result).kind == :change(old @reported.fingerprint)
+  }
+
   follows = @reported.fingerprint
   changes = @advance()
   Report {
@@ -69,6 +95,15 @@ pub fn Reporter.cut_change_report(edit self) -> List<u8> fails OutOfNumbers {
 
 // Returns the next report, which covers all the updates from the start.
 pub fn Reporter.cut_full_report(edit self) -> List<u8> fails OutOfNumbers {
+  claim fails == (old @last_number == Int.max_value())
+  claim if fails {
+    identical(self, old self)
+  } else {
+    @has_cut(old self, Report.from_bytes(result))
+  }
+
+  claim if succeeds { Report.from_bytes(result).kind == :full }
+
   _ = @advance()
   Report {
     plan: @plan,
@@ -93,7 +128,58 @@ pub fn Reporter.from_bytes(input: [u8]) -> Reporter fails UnreadableSave {
 
 // Takes the next number, and returns the sums of the updates that are newly reported under it.
 fn Reporter.advance(edit self) -> SparseSketch fails OutOfNumbers {
+  claim fails == (old @last_number == Int.max_value())
+  claim if fails {
+    identical(self, old self)
+  } else {
+    identical(result, old @unreported)
+      and @last_number == old @last_number + 1
+      and @reported.fingerprint == (old @reported.fingerprint + result.fingerprint) % prime
+      and every slot: Slot {
+        @reported.sum_at(slot) == ((old self).reported.sum_at(slot) + result.sum_at(slot)) % prime
+          and @unreported.sum_at(slot) == 0
+      }
+  }
+
   @last_number = @last_number.checked_add(1) else fail OutOfNumbers {}
   @reported.merge(@unreported)
   replace(edit @unreported, SparseSketch())
+}
+
+// Whether it has exactly the sums of `earlier`, as reported, and of `recent`, as not yet reported.
+spec fn Reporter.holds(self, earlier: [Update], recent: [Update]) -> Bool {
+  histories.is_sketch_of(@reported, earlier, @plan)
+    and histories.is_sketch_of(@unreported, recent, @plan)
+}
+
+// Whether a history has what's been reported, at the last report's checkpoint.
+spec fn Reporter.is_in(self, history: History) -> Bool {
+  histories.is_up_to(history, @plan, @site, @last_number, @reported)
+}
+
+spec fn Reporter.has_taken(self, before: Reporter, updates: [Update]) -> Bool {
+  @last_number == before.last_number
+    and identical(@reported, before.reported)
+    and every earlier: List<Update> {
+      every recent: List<Update> {
+        if before.holds(earlier, recent) { @holds(earlier, recent + updates) }
+      }
+    }
+}
+
+// Whether all the updates are now reported, and `sent` is a true report with the next number.
+spec fn Reporter.has_cut(self, before: Reporter, sent: Report) -> Bool {
+  is_next = sent.plan == @plan
+    and sent.site == @site
+    and sent.number == @last_number
+    and @last_number == before.last_number + 1
+  has_reported_all = every earlier: List<Update> {
+    every recent: List<Update> {
+      if before.holds(earlier, recent) { @holds(earlier + recent, []) }
+    }
+  }
+
+  is_next and has_reported_all and every history: History {
+    if before.is_in(history) and @is_in(history) { histories.is_true(history, sent) }
+  }
 }
