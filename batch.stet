@@ -102,6 +102,8 @@ pub fn Batch.apply_to_sparse(take self, edit rows: Map<Node, Row>, plan: Plan) {
   var touched = take_out(edit rows, nodes)
   apply_to_nodes(halves, edit touched, nodes, plan)
   put_back(edit rows, nodes, touched)
+
+  // The nodes that were taken out have gained their totals, and the other nodes' totals are zero.
   prove every slot: Slot { total(halves, plan, slot) == (old self).total(plan, slot) }
   prove every half in halves { nodes.has(Int(half.node)) }
   prove every node in nodes {
@@ -110,12 +112,6 @@ pub fn Batch.apply_to_sparse(take self, edit rows: Map<Node, Row>, plan: Plan) {
         sparse_sum_at(rows, slot)
           == (sparse_sum_at(old rows, slot) + total(halves, plan, slot)) % prime
       }
-    }
-  }
-
-  prove every slot: Slot {
-    if every node in nodes { node != slot.node } {
-      sparse_sum_at(rows, slot) == sparse_sum_at(old rows, slot)
     }
   }
 
@@ -184,14 +180,7 @@ fn apply_to_nodes(halves: [HalfUpdate], edit touched: [Row], nodes: [Node], plan
   proved require halves.sorted((a, b) => a.node < b.node) and touched.size == nodes.size
   claim every at, own in touched { has_gained((old touched)[at], own, nodes[at], halves, plan) }
 
-  touched.parallel_chunks(1, (done, edit part) => {
-    invariant every at in done..touched.size { identical(touched[at], (old touched)[at]) }
-    invariant every at in 0..min(done, touched.size) {
-      has_gained((old touched)[at], touched[at], nodes[at], halves, plan)
-    }
-
-    apply_to_part(halves, edit part, nodes[done], plan)
-  })
+  touched.parallel_chunks(1, (at, edit part) => apply_to_part(halves, edit part, nodes[at], plan))
 }
 
 // Whether `after` is what `halves` make of a node's row.

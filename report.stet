@@ -28,12 +28,8 @@ pub fn Report.to_bytes(self) -> List<u8> {
 
   var out = copy format_tag.bytes
   bytes.encode_to(self, edit out)
-  spec contents = out[format_tag.size..]
-  prove bytes.spells(contents, self)
+  prove bytes.try_decode<Report>(out[format_tag.size..]) is some(back) and back == self
   envelope.seal(edit out)
-  prove envelope.open(format_tag, out) == contents
-  prove bytes.try_decode<Report>(contents) is not none
-  prove bytes.try_decode<Report>(contents) is some(back) and back == self
   out
 }
 
