@@ -41,7 +41,12 @@ pub type Collector { pub readonly plan: Plan, by_name: Map<SiteName, Site>, barr
 pub Collector is Equal
 Collector is Bytes
 
-pub fn Collector.new(plan: Plan) -> Collector { Collector { plan, by_name: Map(), barred: Set() } }
+pub fn Collector.new(plan: Plan) -> Collector {
+  claim result.plan == plan and result.by_name.is_empty() and result.barred.is_empty()
+  claim every history: History { result.is_true(history) }
+
+  Collector { plan, by_name: Map(), barred: Set() }
+}
 
 // Takes in the bytes of one report.
 pub fn Collector.receive(edit self, input: [u8]) -> Answer {
