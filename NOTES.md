@@ -1,19 +1,20 @@
 # Notes
 
 ## Open questions about the spec
-- **When did a change report follow "the same updates"?** When they leave every edge with the same
-  count, since that's all that sums show. So a restored site that repeats its updates in another
-  order, or splits them differently between its reports, carries on without a full report.
-- **Should a restored site's full report count if its number is at or below the position?** It
-  doesn't, since the ticket makes it a repeat. The site has to cut reports until its number is past
-  the position, and until then the collector keeps what the site reported before it was restored.
-- **Should the right change report displace a wrong one that's waiting under its number?** It
-  doesn't, since the ticket makes that a repeat too. It takes a full report.
+- **What should a merge do when both collectors list a site?** It's refused, and names the site. The
+  merge of the two sketches could count the site's updates twice, against rule 8, and keeping one
+  side would silently lose the other's reports, which may be another site's under the same name.
+  That's so even if one side only has waiting reports. The price is that the name has to be dropped
+  from both before they'll merge. Should the side with the later position win instead?
+- **What if one collector lists a site that the other has barred?** That's refused too, whichever
+  side has the bar. Listing the site would lift the bar, against rule 11, and leaving it out wouldn't
+  give the merge of the two sketches. Once the other collector drops the site too, they merge.
 
 ## Rules that must always hold
 1. Adding an edge and removing it leaves the sketch exactly as it was.
 2. Merging sketches gives exactly the sketch of the combined stream, in any order.
-3. Sketches with different seeds or sizes are never mixed, and a refused call changes nothing.
+3. Sketches or collectors with different seeds or sizes are never mixed, even if they're empty, and
+   a refused call changes nothing.
 4. The edges inside a group cancel, so an edge that's revealed is in the graph and leaves the group.
 5. The forest has only edges of the graph, has no cycle, and spans exactly the pieces that are returned.
 6. A piece that may have an edge leaving it is marked unresolved, and never passed off as complete.
@@ -28,6 +29,10 @@
 13. Reports hold sums, and never a list of edges. A change report's size, the time to take it in and
     a collector's memory for each site follow the nodes that were touched, and not the plan's node
     count. That memory doesn't grow with the number of reports counted.
+14. Merging collectors gives the merge of their sketches, and the sites and barred names of both.
+    Each site carries on as it would have, with no full report.
+15. No merge changes the collector that's merged in. Its time follows what the collectors hold, and
+    not the plan's node count.
 
 ## Other rules that a user would notice
 - Each edge has a count, additions minus removals, and is in the graph while that's above zero. So
@@ -54,6 +59,16 @@
 - Sites' names are compared and ordered by their UTF-8 bytes, so "B" isn't "b", and comes before "a".
 - Bytes that don't start with a report's four-byte tag aren't a report, even if damage is the cause.
   A dropped site's report that has another plan is refused for its plan.
+- A change report followed "the same updates" if they leave every edge with the same count, since
+  that's all that sums show. So a restored site that repeats its updates in another order, or splits
+  them differently between its reports, carries on without a full report.
+- A restored site's full report is a repeat if its number is at or below the position. The site has
+  to cut reports until its number is past the position, and until then the collector keeps what the
+  site reported before it was restored.
+- The right change report doesn't displace a wrong one that's waiting under its number. It's a
+  repeat, and mending that takes a full report.
+- A collector that has both another plan and a clashing site is refused for its plan. A name that
+  both collectors have barred isn't a clash.
 - A report's bytes don't depend on the order of its updates, or on how they were batched.
 - A reporter that has used the number 2^63 - 1 fails to cut another report. Only a forged save can
   get that far.
