@@ -1,7 +1,7 @@
 // Keeps a running picture of a graph from sites' reports, which may be repeated, reordered or lost.
 
 import bytes { Bytes }
-import ./connectivity { Sketch, Update }
+import ./connectivity { Mismatch, Sketch, Update, check_same_plan }
 import ./envelope { UnreadableSave }
 import ./field { prime }
 import ./history as histories { Checkpoint, History }
@@ -31,6 +31,16 @@ pub Refusal is Shown {
 
 // The number of a site's last counted report, and those that are waiting, in ascending order.
 pub data SiteStatus { name: SiteName, position: Position, waiting: List<ReportNumber> }
+
+// The sites that stopped a merge, in order of name. One collector lists each, and the other lists
+// it too or has barred it.
+pub data ClashingSites { names: List<SiteName> }
+
+pub ClashingSites is Shown {
+  fn text(self) -> Text {
+    "one collector lists sites that the other also lists or has barred: {@names}"
+  }
+}
 
 pub type Collector { pub readonly plan: Plan, by_name: Map<SiteName, Site>, barred: Set<Text> }
   claim every name, known in @by_name { known.fits(@plan) and not @barred.has(name) }
@@ -103,6 +113,22 @@ pub fn Collector.drop_site(edit self, name: Str) {
 
   @by_name.swap_remove(name)
   @barred.add(name)
+}
+
+// Takes over another collector's sites, with their positions and waiting reports, and its barred
+// names. It's refused if that could count a site twice, or would list one that's barred.
+pub fn Collector.merge(edit self, other: Collector) fails Mismatch | ClashingSites {
+  check_same_plan(@plan, other.plan)
+  clashing = @clashes_with(other)
+  if not clashing.is_empty() { fail ClashingSites { names: clashing.sorted() } }
+
+  for name, known in other.by_name { @by_name[name] = known }
+  @barred.add_all(other.barred)
+}
+
+fn Collector.clashes_with(self, other: Collector) -> List<SiteName> {
+  ours = @by_name.keys().filter(name => other.by_name.has(name) or other.barred.has(name))
+  ours + other.by_name.keys().filter(name => @barred.has(name))
 }
 
 // Returns the sketch of all that's been counted. Each call adds up the sites' sums afresh.

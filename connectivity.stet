@@ -42,12 +42,13 @@ pub type Collector = collector.Collector
 pub type Answer = collector.Answer
 pub type Refusal = collector.Refusal
 pub type SiteStatus = collector.SiteStatus
+pub type ClashingSites = collector.ClashingSites
 pub type UnreadableSave = envelope.UnreadableSave
 
 // One step of a stream. Edges are undirected, so the two nodes can come in either order.
 pub type Update = add(Int, Int) | remove(Int, Int)
 
-// What differs between the plans of two sketches that couldn't be merged.
+// What differs between the plans of two sketches, or two collectors, that couldn't be merged.
 pub type Mismatch = seeds | node_counts | rounds
 
 pub Mismatch is Shown {
@@ -149,10 +150,14 @@ pub fn Sketch.merge(edit self, other: Sketch) fails Mismatch {
     }
   }
 
-  if @plan.seed != other.plan.seed { fail :seeds }
-  if @plan.node_count != other.plan.node_count { fail :node_counts }
-  if @plan.rounds != other.plan.rounds { fail :rounds }
+  check_same_plan(@plan, other.plan)
   for node in 0..@plan.node_count { @rows[node].merge(other.rows[node]) }
+}
+
+internal fn check_same_plan(ours: Plan, theirs: Plan) fails Mismatch {
+  if ours.seed != theirs.seed { fail :seeds }
+  if ours.node_count != theirs.node_count { fail :node_counts }
+  if ours.rounds != theirs.rounds { fail :rounds }
 }
 
 // Adds up the sketches of a group of nodes, to find an edge that has just one of its nodes there.
