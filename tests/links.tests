@@ -1,7 +1,8 @@
 // Compares a collector with a plain one that keeps every update, over links that repeat, reorder
-// and lose reports, from sites that are sometimes restored from old saves.
+// and lose reports, from sites that are sometimes restored from old saves, and as collectors
+// are merged.
 
-import connectivity { Answer, Collector, Plan, Reporter, SiteStatus }
+import connectivity { Answer, ClashingSites, Collector, Plan, Reporter, SiteName, SiteStatus }
 import random
 import ./model { edge_counts }
 import ./sites { status }
@@ -45,6 +46,30 @@ fn PlainCollector.sites(self) -> List<SiteStatus> {
     site = @by_name[name]
     status(name, site.position, site.waiting.map(sent => sent.number).sorted())
   })
+}
+
+fn PlainCollector.drop_site(edit self, name: Str) {
+  @by_name.swap_remove(name)
+  @dropped.push(name)
+}
+
+// The names that a merge would list twice, or both list and bar.
+fn PlainCollector.clashes_with(self, other: PlainCollector) -> List<SiteName> {
+  listed = @by_name.keys() + other.by_name.keys()
+  mentioned = listed + @dropped + other.dropped
+  twice = listed.filter(name => mentioned.count(it => it == name) > 1)
+  Set.of(twice).keys().sorted().map(name => name)
+}
+
+fn PlainCollector.merge(edit self, other: PlainCollector) {
+  @by_name = Map.of_pairs(@by_name.into_list() + other.by_name.into_list())
+  @dropped.extend(other.dropped)
+}
+
+fn expect_agreement(collector: Collector, plain: PlainCollector) {
+  expect collector.sites() == plain.sites()
+  counted = plain.by_name.values().flat_map(site => copy site.counted)
+  expect collector.sketch() == sketch_of(collector.plan, counted)
 }
 
 // A reporter, beside a plain record of what it was given.
@@ -113,14 +138,80 @@ test "a collector agrees with a plain one, whatever the links and the sites do" 
       else => {
         name = senders[at].reporter.site
         collector.drop_site(name)
-        plain.by_name.swap_remove(name)
-        plain.dropped.push(name)
+        plain.drop_site(name)
       }
     }
 
-    expect collector.sites() == plain.sites()
-    counted = plain.by_name.values().flat_map(site => copy site.counted)
-    expect collector.sketch() == sketch_of(plan, counted)
+    expect_agreement(collector, plain)
+  }
+}
+
+// A collector, beside the plain one that it should agree with.
+data Region { collector: Collector, plain: PlainCollector = PlainCollector {} }
+
+// Returns whether the merge went ahead.
+fn Region.take_over(edit self, other: Region) -> Bool {
+  before = copy @collector
+  names = @plain.clashes_with(other.plain)
+  if not names.is_empty() {
+    expect @collector.merge(other.collector) fails ClashingSites { names }
+    expect @collector.to_bytes() == before.to_bytes()
+    return false
+  }
+
+  @collector.merge(other.collector)
+  @plain.merge(other.plain)
+  var both = before.sketch()
+  both.merge(other.collector.sketch())
+  expect @collector.sketch() == both
+  true
+}
+
+test "collectors agree with plain ones, as regions are handed over with reports in flight" (
+  seed: u64,
+) {
+  plan = Plan { node_count, seed, rounds: 2 }
+  names: List<Text> = ["c", "a", "e", "b", "d"]
+  var rng = random.new(seed), regions = List.filled(3, Region { collector: Collector(plan) })
+  var senders = names.map(name => Sender { reporter: Reporter(plan, name) })
+  var homes = Map.of(names, name => (name, rng.below(regions.size)))
+  var saves = copy senders, in_flight = List<(List<u8>, PlainReport)>()
+  for _ in 0..300 {
+    site = rng.below(senders.size)
+    var at = rng.below(regions.size)
+    match rng.below(200) {
+      0..=59 => {
+        senders[site].take_updates(edit rng)
+        in_flight.push(senders[site].cut(is_full: rng.chance(0.15)))
+      }
+      60..=159 => if not in_flight.is_empty() {
+        chosen = rng.below(in_flight.size)
+        (sent, plain_sent) = in_flight[chosen]
+
+        // Now and then a report strays to another region, which makes for a clash.
+        if rng.chance(0.99) { at = homes[plain_sent.site] }
+        expect regions[at].collector.receive(sent) == regions[at].plain.receive(plain_sent)
+        if rng.chance(0.7) { in_flight.swap_remove(chosen) }
+      }
+      160..=184 => {
+        retired = (at + 1 + rng.below(regions.size - 1)) % regions.size
+        if regions[at].take_over(regions[retired]) {
+          regions[retired] = Region { collector: Collector(plan) }
+          for name in names {
+            if homes[name] == retired { homes[name] = at }
+          }
+        }
+      }
+      185..=188 => saves[site] = senders[site]
+      189..=190 => senders[site] = saves[site]
+      191..=198 => regions[at].collector = Collector.from_bytes(regions[at].collector.to_bytes())
+      else => {
+        regions[at].collector.drop_site(names[site])
+        regions[at].plain.drop_site(names[site])
+      }
+    }
+
+    expect_agreement(regions[at].collector, regions[at].plain)
   }
 }
 
