@@ -105,3 +105,17 @@ test "the format of a save doesn't change" {
   expect codec.hex(sample_reporter().to_bytes()) == reporter_hex.join("")
   expect codec.hex(sample_collector().to_bytes()) == collector_hex.join("")
 }
+
+test "a save from before collectors could be merged can be on either side of a merge" {
+  var earlier = Collector.from_bytes(codec.from_hex(collector_hex.join("")) else panic("bad hex"))
+  var reporter = Reporter(tiny_plan, "c"), later = Collector(tiny_plan)
+  expect later.receive(report(edit reporter, [:add(0, 2)])) == :counted
+  if each(false, true) { swap(edit earlier, edit later) }
+  later.merge(earlier)
+  expect later.sites() == [status("a", 1, [3]), status("c", 1)]
+
+  var plain = Sketch(tiny_plan), barred = Reporter(tiny_plan, "b")
+  plain.apply_all([:add(1, 2), :add(0, 2)])
+  expect later.sketch() == plain
+  expect later.receive(barred.cut_full_report()) == :refused(:dropped_site)
+}
