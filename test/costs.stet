@@ -1,4 +1,5 @@
-// Checks that reports cost by the nodes that they touch, on a plan with a million nodes.
+// Checks that reports and merges cost by the nodes that they touch, on plans with a million nodes
+// or more.
 
 import connectivity { Collector, Plan, Reporter, Sketch, Update }
 
@@ -61,10 +62,38 @@ fn check_long_backlog(plan: Plan) {
   if collector.sites()[0].position != reporter.last_number { panic("the backlog wasn't counted") }
 }
 
+fn region(plan: Plan, prefix: Str, first_node: Int) -> Collector {
+  var collector = Collector(plan)
+  for site in 1..=500 {
+    var reporter = Reporter(plan, "{prefix}{site}")
+    reporter.add(first_node + site, first_node + site + 1)
+    count(edit collector, reporter.cut_change_report())
+  }
+
+  collector
+}
+
+fn check_merge(plan: Plan) {
+  var north = region(plan, "n", 0)
+  south = region(plan, "s", plan.node_count - 1000)
+  start = Clock.monotonic()
+  north.merge(south)
+  elapsed = Clock.monotonic() - start
+  Console.print("merging 500 sites into 500 takes {elapsed} on {plan.node_count} nodes")
+  if elapsed >= 1s { panic("a merge took too long") }
+
+  listed = north.sites()
+  if listed.size != 1000 or listed.any(site => site.position != 1) { panic("the sites are wrong") }
+}
+
 fn main() {
   plan = Plan(1_000_000, 5)
   check_sizes(plan)
   check_many_sites(plan)
   check_many_reports(plan)
   check_long_backlog(plan)
+  check_merge(plan)
+
+  // A merge that visited every node could still pass on a million, but not on the largest plan.
+  check_merge(Plan { ..plan, node_count: 1 << 30 })
 }
