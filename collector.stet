@@ -118,15 +118,60 @@ pub fn Collector.drop_site(edit self, name: Str) {
 // Takes over another collector's sites, with their positions and waiting reports, and its barred
 // names. It's refused if that could count a site twice, or would list one that's barred.
 pub fn Collector.merge(edit self, other: Collector) fails Mismatch | ClashingSites {
+  claim fails == (@plan != other.plan or any name: SiteName { (old self).is_clash(other, name) })
+  claim if fails { identical(self, old self) }
+  claim if succeeds {
+    every name: Text {
+      @barred.has(name) == ((old @barred).has(name) or other.barred.has(name))
+    }
+  }
+
+  claim if succeeds { @has_sites_of(old self) and @has_sites_of(other) }
+  claim if succeeds {
+    every name, _ in @by_name { (old @by_name).has(name) or other.by_name.has(name) }
+  }
+
+  claim if succeeds {
+    every slot: Slot {
+      @total_at(slot) == (old self).total_at(slot) + other.total_at(slot)
+    }
+  }
+
+  // No merge makes an update count twice, or loses one.
+  claim every history: History {
+    if (old self).is_true(history) and other.is_true(history) { @is_true(history) }
+  }
+
   check_same_plan(@plan, other.plan)
   clashing = @clashes_with(other)
   if not clashing.is_empty() { fail ClashingSites { names: clashing.sorted() } }
 
-  for name, known in other.by_name { @by_name[name] = known }
+  for name, known in other.by_name {
+    invariant every any_name: SiteName {
+      identical(
+        @by_name.get(any_name),
+        if other.by_name.has(any_name) and not _rest.has(any_name) {
+          other.by_name.get(any_name)
+        } else {
+          (old @by_name).get(any_name)
+        },
+      )
+    }
+
+    invariant every slot: Slot {
+      @total_at(slot) + _rest.entry_list().sum(left => left.value.counted.sum_at(slot))
+        == (old self).total_at(slot) + other.total_at(slot)
+    }
+
+    @by_name[name] = known
+  }
+
   @barred.add_all(other.barred)
 }
 
 fn Collector.clashes_with(self, other: Collector) -> List<SiteName> {
+  claim every name: SiteName { result.has(name) == @is_clash(other, name) }
+
   ours = @by_name.keys().filter(name => other.by_name.has(name) or other.barred.has(name))
   ours + other.by_name.keys().filter(name => @barred.has(name))
 }
@@ -134,9 +179,7 @@ fn Collector.clashes_with(self, other: Collector) -> List<SiteName> {
 // Returns the sketch of all that's been counted. Each call adds up the sites' sums afresh.
 pub fn Collector.sketch(self) -> Sketch {
   claim result.plan == @plan
-  claim every slot: Slot {
-    result.sum_at(slot) == @by_name.values().sum(known => known.counted.sum_at(slot)) % prime
-  }
+  claim every slot: Slot { result.sum_at(slot) == @total_at(slot) % prime }
 
   claim every history: History {
     if @is_true(history) {
@@ -196,6 +239,26 @@ spec fn Collector.answer_to(self, sent: Report) -> Answer {
 }
 
 spec fn Collector.site_named(self, name: SiteName) -> Site { @by_name.get(name) else Site() }
+
+spec fn Collector.total_at(self, slot: Slot) -> Int {
+  @by_name.values().sum(known => known.counted.sum_at(slot))
+}
+
+// Whether one collector lists a name that the other lists or has barred.
+spec fn Collector.is_clash(self, other: Collector, name: SiteName) -> Bool {
+  (@by_name.has(name) and (other.by_name.has(name) or other.barred.has(name)))
+    or (other.by_name.has(name) and @barred.has(name))
+}
+
+// Whether it has all of `source`'s sites just as they are there, and answers their reports alike.
+spec fn Collector.has_sites_of(self, source: Collector) -> Bool {
+  every name, known in source.by_name {
+    @by_name.get(name) is some(kept) and identical(kept, known)
+  }
+    and every sent: Report {
+      if source.by_name.has(sent.site) { @answer_to(sent) == source.answer_to(sent) }
+    }
+}
 
 // Whether what's counted for each site is exactly its updates up to its position.
 internal spec fn Collector.is_true(self, history: History) -> Bool {

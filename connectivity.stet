@@ -155,6 +155,8 @@ pub fn Sketch.merge(edit self, other: Sketch) fails Mismatch {
 }
 
 internal fn check_same_plan(ours: Plan, theirs: Plan) fails Mismatch {
+  claim fails == (ours != theirs)
+
   if ours.seed != theirs.seed { fail :seeds }
   if ours.node_count != theirs.node_count { fail :node_counts }
   if ours.rounds != theirs.rounds { fail :rounds }

@@ -117,8 +117,8 @@ pub fn save_collector(collector: Collector) -> Bool {
 }
 
 // A collector's sketch equals a plain one that was given each listed site's updates up to its
-// position, in any order. A new collector is true to every history, and stays so as it drops sites
-// and receives true reports.
+// position, in any order. A new collector is true to every history, and stays so as it drops sites,
+// receives true reports and merges in other true collectors.
 pub fn collect(collector: Collector, past: ProofOnly<History>, stream: [Update]) -> Bool {
   proved require collector.is_true(past) and is_permutation(collector.counted_updates(past), stream)
   claim fails == not stream.all(update => has_known_nodes(update, collector.plan))
@@ -128,6 +128,18 @@ pub fn collect(collector: Collector, past: ProofOnly<History>, stream: [Update])
   plain = sketch_of(collector.plan, stream)
   proof same_sums_are_equal(combined, plain)
   combined == plain
+}
+
+// Merging two collectors gives the merge of their sketches.
+pub fn merge_collectors(north: Collector, south: Collector) -> Bool {
+  claim if succeeds { result }
+
+  var merged = copy north, both = north.sketch()
+  merged.merge(south)
+  both.merge(south.sketch())
+  combined = merged.sketch()
+  proof same_sums_are_equal(combined, both)
+  combined == both
 }
 
 // An edge cancels in a group that has both of its nodes, and isn't seen by one that has neither.
