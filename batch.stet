@@ -213,6 +213,8 @@ fn apply_to_part(halves: [HalfUpdate], edit part: [Row], first_node: Size, plan:
   start = halves.partition_point(half => half.node < first_node)
   end = halves.partition_point(half => half.node < first_node + part.size)
   run = halves[start..end]
+
+  // The halves are in order of node, so none outside the run touches this part.
   prove every slot: Slot {
     if first_node <= slot.node < first_node + part.size {
       total(halves, plan, slot) == total(run, plan, slot)

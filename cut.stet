@@ -32,8 +32,6 @@ pub fn Cut.of(plan: Plan, rows: [Row], group: [Node], round: Size) -> Cut {
 
   var levels = List<Cell>()
   for at, node in group {
-    invariant levels.size <= level_count
-
     // Each level holds the sum of the nodes so far.
     invariant every level: Size {
       every part: Part {

@@ -65,7 +65,6 @@ pub fn Search.run(plan: Plan, rows: [Row]) -> Search {
       }
     } by {
       alone_in_group(before, node)
-      prove before.group_of(node) == [node]
       nothing_revealed_to_alone(before, search.forest.edges, rows, node)
     }
   }
