@@ -7,8 +7,8 @@
   That's so even if one side only has waiting reports. The price is that the name has to be dropped
   from both before they'll merge. Should the side with the later position win instead?
 - **What if one collector lists a site that the other has barred?** That's refused too, whichever
-  side has the bar. Listing the site would lift the bar, against rule 11, and leaving it out wouldn't
-  give the merge of the two sketches. Once the other collector drops the site too, they merge.
+  side has the bar. Listing the site would lift the bar, against rule 11, and leaving it out
+  wouldn't give the merge of the two sketches. Once both have dropped the site, they merge.
 
 ## Rules that must always hold
 1. Adding an edge and removing it leaves the sketch exactly as it was.
