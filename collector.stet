@@ -48,6 +48,15 @@ pub type Collector { pub readonly plan: Plan, by_name: Map<SiteName, Site>, barr
     @plan == old @plan and every name in old @barred { @barred.has(name) }
   }
 
+  // No call takes a site back to an earlier number.
+  claim every method {
+    every name: SiteName {
+      every number: ReportNumber {
+        if (old self).has_passed(name, number) { @has_passed(name, number) }
+      }
+    }
+  }
+
 pub Collector is Equal
 Collector is Bytes
 
@@ -72,6 +81,12 @@ pub fn Collector.receive(edit self, input: [u8]) -> Answer {
       }
   } else {
     result is :refused(:damaged | :not_a_report)
+  }
+
+  // So once a report is counted, none of its site's with that number or a lower one ever matters.
+  claim if Report.from_bytes(input) returns sent {
+    (result != :counted or @has_passed(sent.site, sent.number))
+      and (not (old self).has_passed(sent.site, sent.number) or identical(self, old self))
   }
 
   // This holds of any true report, so it doesn't matter which arrive, how often or in what order.
@@ -239,6 +254,11 @@ spec fn Collector.answer_to(self, sent: Report) -> Answer {
 }
 
 spec fn Collector.site_named(self, name: SiteName) -> Site { @by_name.get(name) else Site() }
+
+// Whether a site's position has reached this number, or the site is barred.
+spec fn Collector.has_passed(self, name: SiteName, number: ReportNumber) -> Bool {
+  @barred.has(name) or (@by_name.get(name) is some(known) and known.position >= number)
+}
 
 spec fn Collector.total_at(self, slot: Slot) -> Int {
   @by_name.values().sum(known => known.counted.sum_at(slot))

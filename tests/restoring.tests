@@ -1,10 +1,14 @@
 // Restores a site from an old save, when it has used numbers that the save doesn't know of.
 
-import connectivity { Collector, Reporter }
+import connectivity { Collector, Plan, Reporter }
+import random
 import ./sites { pieces, report, six_nodes, status }
+import ./streams { Step, node_count, sketch_of }
 
 // The one report that a restored site sends before it carries on.
-fn first_report_after_restore(edit restored: Reporter) -> List<u8> { restored.cut_full_report() }
+fn first_report_after_restore(edit restored: Reporter, _highest_used: Int) -> List<u8> {
+  restored.cut_full_report()
+}
 
 test "a report that was waiting before a restore isn't counted after it" {
   var reporter = Reporter(six_nodes(), "a"), collector = Collector(six_nodes())
@@ -14,7 +18,8 @@ test "a report that was waiting before a restore isn't counted after it" {
   expect collector.receive(report(edit reporter, [:add(2, 3)])) == :waiting
 
   var restored = Reporter.from_bytes(saved)
-  expect collector.receive(first_report_after_restore(edit restored)) == :counted
+  expect collector.receive(first_report_after_restore(edit restored, reporter.last_number))
+    == :counted
   _ = collector.receive(report(edit restored, [:add(4, 5)]))
   expect pieces(collector) == [[0, 1], [2], [3], [4, 5]]
 }
@@ -29,7 +34,56 @@ test "one report is enough for a site that's restored 3,600 reports back" {
   }
 
   var restored = Reporter.from_bytes(saved)
-  expect collector.receive(first_report_after_restore(edit restored)) == :counted
+  expect collector.receive(first_report_after_restore(edit restored, reporter.last_number))
+    == :counted
   expect collector.sites() == [status("a", restored.last_number)]
   expect pieces(collector) == [[0, 1], [2], [3], [4], [5]]
+}
+
+// A reporter, beside a plain list of the updates that it holds.
+data Life { reporter: Reporter, steps: List<Step> = [] }
+
+// Many reports are empty, so that those from different lives often follow the same updates.
+fn Life.next_report(edit self, edit rng: random.Rng) -> List<u8> {
+  if rng.chance(0.5) {
+    step = Step { a: rng.below(4), b: rng.below(4), is_removal: rng.chance(0.3) }
+    @reporter.apply(step.update())
+    @steps.push(step)
+  }
+
+  if rng.chance(0.2) { @reporter.cut_full_report() } else { @reporter.cut_change_report() }
+}
+
+test "a collector ends up with just what a site holds, however often it's restored" (seed: u64) {
+  plan = Plan { node_count, seed, rounds: 2 }
+  var rng = random.new(seed), collector = Collector(plan)
+  var life = Life { reporter: Reporter(plan, "a") }, highest_used = 0
+  var saves = [copy life].list(), earlier = List<List<u8>>()
+  for _ in 0..5 {
+    // Some of the reports that it cuts before it's restored arrive, and the rest are delayed.
+    for _ in 0..rng.below(8) {
+      sent = life.next_report(edit rng)
+      if rng.chance(0.5) { _ = collector.receive(sent) }
+      earlier.push(sent)
+      if rng.chance(0.2) { saves.push(life) }
+    }
+
+    highest_used = max(highest_used, life.reporter.last_number)
+    life = saves[rng.below(saves.size)]
+    first = first_report_after_restore(edit life.reporter, highest_used)
+    var later = List.filled_by(rng.below(4), _ => life.next_report(edit rng))
+    rng.shuffle(edit later)
+    expect collector.receive(first) == :counted
+    for sent in later {
+      before = copy collector
+      for stale in earlier { expect collector.receive(stale) == :repeat }
+      expect collector == before
+      _ = collector.receive(sent)
+    }
+
+    expect collector.sites() == [status("a", life.reporter.last_number)]
+    expect collector.sketch() == sketch_of(plan, life.steps)
+    earlier.push(first)
+    earlier.append(later)
+  }
 }
