@@ -33,6 +33,8 @@
     Each site carries on as it would have, with no full report.
 15. No merge changes the collector that's merged in. Its time follows what the collectors hold, and
     not the plan's node count.
+16. Once a restored site's full report is counted under a number above all that it ever used, no
+    report from before the restore changes the collector.
 
 ## Other rules that a user would notice
 - Each edge has a count, additions minus removals, and is in the graph while that's above zero. So
@@ -62,13 +64,8 @@
 - A change report followed "the same updates" if they leave every edge with the same count, since
   that's all that sums show. So a restored site that repeats its updates in another order, or splits
   them differently between its reports, carries on without a full report.
-- A restored site's full report is a repeat if its number is at or below the position. The site has
-  to cut reports until its number is past the position, and until then the collector keeps what the
-  site reported before it was restored.
 - The right change report doesn't displace a wrong one that's waiting under its number. It's a
   repeat, and mending that takes a full report.
 - A collector that has both another plan and a clashing site is refused for its plan. A name that
   both collectors have barred isn't a clash.
 - A report's bytes don't depend on the order of its updates, or on how they were batched.
-- A reporter that has used the number 2^63 - 1 fails to cut another report. Only a forged save can
-  get that far.

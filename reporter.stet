@@ -20,7 +20,7 @@ pub EmptySiteName is Shown {
   fn text(self) -> Text { "a site's name can't be empty" }
 }
 
-// The last report had the largest Int for its number. Only a forged save can get that far.
+// The next report would need a number above the largest Int.
 pub data OutOfNumbers {}
 
 pub OutOfNumbers is Shown {
@@ -75,7 +75,7 @@ pub fn Reporter.cut_change_report(edit self) -> List<u8> fails OutOfNumbers {
   claim if fails {
     identical(self, old self)
   } else {
-    @has_cut(old self, Report.from_bytes(result))
+    @last_number == old @last_number + 1 and @has_cut(old self, Report.from_bytes(result))
   }
 
   claim if succeeds {
@@ -83,7 +83,7 @@ pub fn Reporter.cut_change_report(edit self) -> List<u8> fails OutOfNumbers {
   }
 
   follows = @reported.fingerprint
-  changes = @advance()
+  changes = @advance(@last_number)
   Report {
     plan: @plan,
     site: @site,
@@ -93,18 +93,21 @@ pub fn Reporter.cut_change_report(edit self) -> List<u8> fails OutOfNumbers {
   }.to_bytes()
 }
 
-// Returns the next report, which covers all the updates from the start.
-pub fn Reporter.cut_full_report(edit self) -> List<u8> fails OutOfNumbers {
-  claim fails == (old @last_number == Int.max_value())
+// Returns the next report, which covers all the updates from the start. Its number is above both
+// `past` and the last one. A restored site starts with one that's past any number it could have
+// used.
+pub fn Reporter.cut_full_report(edit self, past: Int = 0) -> List<u8> fails OutOfNumbers {
+  claim fails == (old @last_number == Int.max_value() or past == Int.max_value())
   claim if fails {
     identical(self, old self)
   } else {
-    @has_cut(old self, Report.from_bytes(result))
+    @last_number == max(old @last_number, past) + 1
+      and @has_cut(old self, Report.from_bytes(result))
   }
 
   claim if succeeds { Report.from_bytes(result).kind == :full }
 
-  _ = @advance()
+  _ = @advance(max(@last_number, past))
   Report {
     plan: @plan,
     site: @site,
@@ -126,14 +129,14 @@ pub fn Reporter.from_bytes(input: [u8]) -> Reporter fails UnreadableSave {
   bytes.try_decode<Reporter>(envelope.open_save(format_tag, input)) else fail :damaged
 }
 
-// Takes the next number, and returns the sums of the updates that are newly reported under it.
-fn Reporter.advance(edit self) -> SparseSketch fails OutOfNumbers {
-  claim fails == (old @last_number == Int.max_value())
+// Takes the number after `past`, and returns the sums of the updates that are newly reported.
+fn Reporter.advance(edit self, past: Position) -> SparseSketch fails OutOfNumbers {
+  claim fails == (past == Int.max_value())
   claim if fails {
     identical(self, old self)
   } else {
     identical(result, old @unreported)
-      and @last_number == old @last_number + 1
+      and @last_number == past + 1
       and @reported.fingerprint == (old @reported.fingerprint + result.fingerprint) % prime
       and every slot: Slot {
         @reported.sum_at(slot) == ((old self).reported.sum_at(slot) + result.sum_at(slot)) % prime
@@ -141,7 +144,7 @@ fn Reporter.advance(edit self) -> SparseSketch fails OutOfNumbers {
       }
   }
 
-  @last_number = @last_number.checked_add(1) else fail OutOfNumbers {}
+  @last_number = past.checked_add(1) else fail OutOfNumbers {}
   @reported.merge(@unreported)
   replace(edit @unreported, SparseSketch())
 }
@@ -167,19 +170,16 @@ spec fn Reporter.has_taken(self, before: Reporter, updates: [Update]) -> Bool {
     }
 }
 
-// Whether all the updates are now reported, and `sent` is a true report with the next number.
+// Whether all the updates are now reported, and `sent` is a true report with the last number.
 spec fn Reporter.has_cut(self, before: Reporter, sent: Report) -> Bool {
-  is_next = sent.plan == @plan
-    and sent.site == @site
-    and sent.number == @last_number
-    and @last_number == before.last_number + 1
+  is_last = sent.plan == @plan and sent.site == @site and sent.number == @last_number
   has_reported_all = every earlier: List<Update> {
     every recent: List<Update> {
       if before.holds(earlier, recent) { @holds(earlier + recent, []) }
     }
   }
 
-  is_next and has_reported_all and every history: History {
+  is_last and has_reported_all and every history: History {
     if before.is_in(history) and @is_in(history) { histories.is_true(history, sent) }
   }
 }

@@ -80,8 +80,9 @@ data Sender {
   recent: List<Step> = [],
 }
 
-fn Sender.cut(edit self, is_full: Bool) -> (List<u8>, PlainReport) {
-  sent = if is_full { @reporter.cut_full_report() } else { @reporter.cut_change_report() }
+fn Sender.cut(edit self, is_full: Bool, past: Int = 0) -> (List<u8>, PlainReport) {
+  sent = if is_full { @reporter.cut_full_report(past) } else { @reporter.cut_change_report() }
+  if past > @number { @number = past }
   @number += 1
   plain = PlainReport {
     site: @reporter.site,
@@ -133,7 +134,14 @@ test "a collector agrees with a plain one, whatever the links and the sites do" 
         reporter = Reporter.from_bytes(senders[at].reporter.to_bytes())
         saves[at] = Sender { ..senders[at], reporter }
       }
-      188..=193 => senders[at] = saves[at]
+      188..=193 => {
+        senders[at] = saves[at]
+
+        // This may or may not be past all the numbers that the site has used.
+        if rng.chance(0.5) {
+          in_flight.push(senders[at].cut(is_full: true, past: rng.below(60)))
+        }
+      }
       194..=198 => collector = Collector.from_bytes(collector.to_bytes())
       else => {
         name = senders[at].reporter.site

@@ -1,14 +1,9 @@
 // Restores a site from an old save, when it has used numbers that the save doesn't know of.
 
-import connectivity { Collector, Plan, Reporter }
+import connectivity { Collector, OutOfNumbers, Plan, Reporter }
 import random
-import ./sites { pieces, report, six_nodes, status }
+import ./sites { deliver, pieces, report, six_nodes, status }
 import ./streams { Step, node_count, sketch_of }
-
-// The one report that a restored site sends before it carries on.
-fn first_report_after_restore(edit restored: Reporter, _highest_used: Int) -> List<u8> {
-  restored.cut_full_report()
-}
 
 test "a report that was waiting before a restore isn't counted after it" {
   var reporter = Reporter(six_nodes(), "a"), collector = Collector(six_nodes())
@@ -18,8 +13,7 @@ test "a report that was waiting before a restore isn't counted after it" {
   expect collector.receive(report(edit reporter, [:add(2, 3)])) == :waiting
 
   var restored = Reporter.from_bytes(saved)
-  expect collector.receive(first_report_after_restore(edit restored, reporter.last_number))
-    == :counted
+  expect collector.receive(restored.cut_full_report(past: reporter.last_number)) == :counted
   _ = collector.receive(report(edit restored, [:add(4, 5)]))
   expect pieces(collector) == [[0, 1], [2], [3], [4, 5]]
 }
@@ -34,10 +28,78 @@ test "one report is enough for a site that's restored 3,600 reports back" {
   }
 
   var restored = Reporter.from_bytes(saved)
-  expect collector.receive(first_report_after_restore(edit restored, reporter.last_number))
-    == :counted
+  expect collector.receive(restored.cut_full_report(past: reporter.last_number)) == :counted
   expect collector.sites() == [status("a", restored.last_number)]
   expect pieces(collector) == [[0, 1], [2], [3], [4], [5]]
+}
+
+// Returns the site's reports 1 to 4, and the site as it was saved after the first.
+fn restored_after_four_reports() -> (List<List<u8>>, Reporter) {
+  var reporter = Reporter(six_nodes(), "a")
+  first = report(edit reporter, [:add(0, 1)])
+  saved = reporter.to_bytes()
+  second = report(edit reporter, [])
+  third = report(edit reporter, [:add(2, 3)])
+  ([first, second, third, report(edit reporter, [:add(3, 4)])], Reporter.from_bytes(saved))
+}
+
+test "a full report past a site's old numbers makes all its old reports repeats" {
+  (reports, from_save) = restored_after_four_reports()
+  var restored = copy from_save, collector = Collector(six_nodes())
+  expect deliver(edit collector, reports, [1, 3]) == [:counted, :waiting]
+  expect collector.receive(restored.cut_full_report(past: 1000)) == :counted
+  expect restored.last_number == 1001
+  if each(false, true) {
+    restored = Reporter.from_bytes(restored.to_bytes())
+    collector = Collector.from_bytes(collector.to_bytes())
+  }
+
+  expect collector.sites() == [status("a", 1001)]
+  expect deliver(edit collector, reports, [2, 3, 4]) == [:repeat, :repeat, :repeat]
+  expect collector.receive(report(edit restored, [:add(4, 5)])) == :counted
+  expect collector.sites() == [status("a", 1002)]
+  expect pieces(collector) == [[0, 1], [2], [3], [4, 5]]
+}
+
+test "a restored site's next report waits for the full one" {
+  (reports, from_save) = restored_after_four_reports()
+  var restored = copy from_save, collector = Collector(six_nodes())
+  expect deliver(edit collector, reports, [1, 3]) == [:counted, :waiting]
+  full = restored.cut_full_report(past: 1000)
+  expect collector.receive(report(edit restored, [:add(4, 5)])) == :waiting
+  expect collector.sites() == [status("a", 1, [3, 1002])]
+
+  expect collector.receive(full) == :counted
+  expect collector.sites() == [status("a", 1002)]
+  expect pieces(collector) == [[0, 1], [2], [3], [4, 5]]
+}
+
+test "a full report past a number that's already used is an ordinary one" {
+  var reporter = Reporter(six_nodes(), "a")
+  for _ in 0..5 { _ = reporter.cut_change_report() }
+  reporter.add(0, 1)
+  var ordinary = copy reporter
+  past = each(5, 3, 0, -1, Int.min_value())
+  expect reporter.cut_full_report(past) == ordinary.cut_full_report()
+  expect reporter.last_number == 6
+  expect reporter == ordinary
+}
+
+test "a full report can take the largest number, but can't go past it" {
+  var reporter = Reporter(six_nodes(), "a"), collector = Collector(six_nodes())
+  for _ in 0..4 { _ = reporter.cut_change_report() }
+  expect collector.receive(reporter.cut_change_report()) == :waiting
+  reporter.add(0, 1)
+  saved = reporter.to_bytes()
+  expect reporter.cut_full_report(past: Int.max_value()) fails OutOfNumbers {}
+  expect reporter.to_bytes() == saved
+
+  expect collector.receive(reporter.cut_full_report(past: Int.max_value() - 1)) == :counted
+  expect collector.sites() == [status("a", Int.max_value())]
+  expect pieces(collector) == [[0, 1], [2], [3], [4], [5]]
+  expect reporter.cut_change_report() fails OutOfNumbers {}
+  expect reporter.cut_full_report() fails OutOfNumbers {}
+  expect reporter.cut_full_report(past: 1000) fails OutOfNumbers {}
 }
 
 // A reporter, beside a plain list of the updates that it holds.
@@ -70,7 +132,7 @@ test "a collector ends up with just what a site holds, however often it's restor
 
     highest_used = max(highest_used, life.reporter.last_number)
     life = saves[rng.below(saves.size)]
-    first = first_report_after_restore(edit life.reporter, highest_used)
+    first = life.reporter.cut_full_report(past: highest_used)
     var later = List.filled_by(rng.below(4), _ => life.next_report(edit rng))
     rng.shuffle(edit later)
     expect collector.receive(first) == :counted
