@@ -264,9 +264,10 @@ spec fn Collector.total_at(self, slot: Slot) -> Int {
   @by_name.values().sum(known => known.counted.sum_at(slot))
 }
 
-// Whether one collector lists a name that the other lists or has barred.
+// Whether both collectors have counted reports from a site, or one lists it and the other bars it.
 spec fn Collector.is_clash(self, other: Collector, name: SiteName) -> Bool {
-  (@by_name.has(name) and (other.by_name.has(name) or other.barred.has(name)))
+  (@site_named(name).position > 0 and other.site_named(name).position > 0)
+    or (@by_name.has(name) and other.barred.has(name))
     or (other.by_name.has(name) and @barred.has(name))
 }
 

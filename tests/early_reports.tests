@@ -1,6 +1,7 @@
 // Merges collectors that both list a site, because its reports were redirected before the merge.
 
-import connectivity { ClashingSites, Collector, Reporter }
+import connectivity { ClashingSites, Collector, Plan, Reporter }
+import random
 import ./sites { deliver, pieces, report, six_nodes, status }
 
 fn harbor_reports() -> List<List<u8>> {
@@ -34,4 +35,53 @@ test "reports that reach the new collector before the merge are counted by it, o
   expect north.sites() == [status("h", 4)]
   expect pieces(north) == [[0], [1, 2], [3], [4, 5]]
   expect north.merge(south) fails ClashingSites { names: ["h"] }
+}
+
+// Returns five reports from each of two sites with one name, as if one were a restored copy.
+fn rival_reports(edit rng: random.Rng, plan: Plan) -> List<List<u8>> {
+  var reports = List<List<u8>>()
+  for _ in 0..2 {
+    var reporter = Reporter(plan, "h")
+    for _ in 0..5 {
+      if rng.chance(0.6) { reporter.add(rng.below(3), rng.below(3)) }
+      sent = if rng.chance(0.1) { reporter.cut_full_report() } else { reporter.cut_change_report() }
+      reports.push(sent)
+    }
+  }
+
+  reports
+}
+
+// A collector, and the reports that it has been given and didn't take for repeats.
+data Region { collector: Collector, kept: List<List<u8>> = [] }
+
+fn Region.position(self) -> Int { @collector.sites().first()?.position else 0 }
+
+test "a merge is as if the early reports had arrived just after it, in any order" (seed: u64) {
+  plan = Plan { node_count: 3, seed, rounds: 2 }
+  var rng = random.new(seed)
+  for _ in 0..20 {
+    var reports = rival_reports(edit rng, plan)
+    rng.shuffle(edit reports)
+    var north = Region { collector: Collector(plan) }, south = copy north
+    for sent in reports {
+      if rng.chance(0.4) and north.collector.receive(sent) != :repeat { north.kept.push(sent) }
+      if rng.chance(0.4) and south.collector.receive(sent) != :repeat { south.kept.push(sent) }
+    }
+
+    var merged = copy north.collector
+    if north.position() > 0 and south.position() > 0 {
+      expect merged.merge(south.collector) fails ClashingSites { names: ["h"] }
+      expect merged.to_bytes() == north.collector.to_bytes()
+      continue
+    }
+
+    merged.merge(south.collector)
+
+    // South's reports are the ones that arrive, unless only North's are early.
+    if south.position() > 0 { swap(edit north, edit south) }
+    rng.shuffle(edit south.kept)
+    for sent in south.kept { _ = north.collector.receive(sent) }
+    expect merged == north.collector
+  }
 }

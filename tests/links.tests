@@ -53,17 +53,28 @@ fn PlainCollector.drop_site(edit self, name: Str) {
   @dropped.push(name)
 }
 
-// The names that a merge would list twice, or both list and bar.
+// The names that a merge would count twice, or both list and bar.
 fn PlainCollector.clashes_with(self, other: PlainCollector) -> List<SiteName> {
-  listed = @by_name.keys() + other.by_name.keys()
-  mentioned = listed + @dropped + other.dropped
-  twice = listed.filter(name => mentioned.count(it => it == name) > 1)
-  Set.of(twice).keys().sorted().map(name => name)
+  listed = @sites() + other.sites()
+  dropped = @dropped + other.dropped
+  clashing = listed.filter(site => dropped.has(site.name)
+    or listed.count(it => it.name == site.name and it.position > 0) > 1)
+  Set.of(clashing.map(site => copy site.name)).keys().sorted()
 }
 
-fn PlainCollector.merge(edit self, other: PlainCollector) {
-  @by_name = Map.of_pairs(@by_name.into_list() + other.by_name.into_list())
+// Returns whether any report was counted that had only waited before.
+fn PlainCollector.merge(edit self, other: PlainCollector) -> Bool {
+  var early = List<PlainReport>()
+  for name, theirs in other.by_name {
+    if @by_name.has(name) and theirs.position == 0 {
+      early.extend(theirs.waiting)
+    } else if @by_name.put(name, theirs) is some(ours) {
+      early.extend(ours.waiting)
+    }
+  }
+
   @dropped.extend(other.dropped)
+  early.map(sent => @receive(sent)).has(:counted)
 }
 
 fn expect_agreement(collector: Collector, plain: PlainCollector) {
@@ -168,10 +179,10 @@ fn Region.take_over(edit self, other: Region) -> Bool {
   }
 
   @collector.merge(other.collector)
-  @plain.merge(other.plain)
+  has_counted_more = @plain.merge(other.plain)
   var both = before.sketch()
   both.merge(other.collector.sketch())
-  expect @collector.sketch() == both
+  if not has_counted_more { expect @collector.sketch() == both }
   true
 }
 
@@ -196,7 +207,7 @@ test "collectors agree with plain ones, as regions are handed over with reports 
         chosen = rng.below(in_flight.size)
         (sent, plain_sent) = in_flight[chosen]
 
-        // Now and then a report strays to another region, which makes for a clash.
+        // Now and then a report strays to another region, which may make for a clash.
         if rng.chance(0.99) { at = homes[plain_sent.site] }
         expect regions[at].collector.receive(sent) == regions[at].plain.receive(plain_sent)
         if rng.chance(0.7) { in_flight.swap_remove(chosen) }
