@@ -1,14 +1,7 @@
 # Notes
 
 ## Open questions about the spec
-- **What should a merge do when both collectors list a site?** It's refused, and names the site. The
-  merge of the two sketches could count the site's updates twice, against rule 8, and keeping one
-  side would silently lose the other's reports, which may be another site's under the same name.
-  That's so even if one side only has waiting reports. The price is that the name has to be dropped
-  from both before they'll merge. Should the side with the later position win instead?
-- **What if one collector lists a site that the other has barred?** That's refused too, whichever
-  side has the bar. Listing the site would lift the bar, against rule 11, and leaving it out
-  wouldn't give the merge of the two sketches. Once both have dropped the site, they merge.
+None.
 
 ## Rules that must always hold
 1. Adding an edge and removing it leaves the sketch exactly as it was.
@@ -29,8 +22,9 @@
 13. Reports hold sums, and never a list of edges. A change report's size, the time to take it in and
     a collector's memory for each site follow the nodes that were touched, and not the plan's node
     count. That memory doesn't grow with the number of reports counted.
-14. Merging collectors gives the merge of their sketches, and the sites and barred names of both.
-    Each site carries on as it would have, with no full report.
+14. Merging collectors gives the sites and barred names of both, and the merge of their sketches,
+    apart from waiting reports that it counts. It never counts an update twice or loses a counted
+    one. Each site carries on as it would have, with no full report.
 15. No merge changes the collector that's merged in. Its time follows what the collectors hold, and
     not the plan's node count.
 16. Once a restored site's full report is counted under a number above all that it ever used, no

@@ -32,8 +32,8 @@ pub Refusal is Shown {
 // The number of a site's last counted report, and those that are waiting, in ascending order.
 pub data SiteStatus { name: SiteName, position: Position, waiting: List<ReportNumber> }
 
-// The sites that stopped a merge, in order of name. One collector lists each, and the other lists
-// it too or has barred it.
+// The sites that stopped a merge, in order of name. Both collectors have counted reports from
+// each, or one lists it and the other has barred it.
 pub data ClashingSites { names: List<SiteName> }
 
 pub ClashingSites is Shown {
@@ -131,7 +131,8 @@ pub fn Collector.drop_site(edit self, name: Str) {
 }
 
 // Takes over another collector's sites, with their positions and waiting reports, and its barred
-// names. It's refused if that could count a site twice, or would list one that's barred.
+// names. If both list a site, the reports that wait where it's at position 0 arrive after the
+// merge. It's refused if it could count a site twice, or would list one that's barred.
 pub fn Collector.merge(edit self, other: Collector) fails Mismatch | ClashingSites {
   claim fails == (@plan != other.plan or any name: SiteName { (old self).is_clash(other, name) })
   claim if fails { identical(self, old self) }
@@ -141,12 +142,15 @@ pub fn Collector.merge(edit self, other: Collector) fails Mismatch | ClashingSit
     }
   }
 
-  claim if succeeds { @has_sites_of(old self) and @has_sites_of(other) }
   claim if succeeds {
-    every name, _ in @by_name { (old @by_name).has(name) or other.by_name.has(name) }
+    every name: SiteName { @has_merged(old self, other, name) }
   }
 
   claim if succeeds {
+    @answers_as(old self, other) and @answers_as(other, old self)
+  }
+
+  claim if succeeds and @has_counted_no_more_than(old self, other) {
     every slot: Slot {
       @total_at(slot) == (old self).total_at(slot) + other.total_at(slot)
     }
@@ -157,38 +161,91 @@ pub fn Collector.merge(edit self, other: Collector) fails Mismatch | ClashingSit
     if (old self).is_true(history) and other.is_true(history) { @is_true(history) }
   }
 
+  claim if succeeds {
+    every name: SiteName {
+      every number: ReportNumber {
+        if other.has_passed(name, number) { @has_passed(name, number) }
+      }
+    }
+  }
+
   check_same_plan(@plan, other.plan)
   clashing = @clashes_with(other)
   if not clashing.is_empty() { fail ClashingSites { names: clashing.sorted() } }
 
-  for name, known in other.by_name {
+  for name, theirs in other.by_name {
     invariant every any_name: SiteName {
-      identical(
-        @by_name.get(any_name),
-        if other.by_name.has(any_name) and not _rest.has(any_name) {
-          other.by_name.get(any_name)
-        } else {
-          (old @by_name).get(any_name)
-        },
-      )
+      if _rest.has(any_name) {
+        identical(@by_name.get(any_name), (old @by_name).get(any_name))
+      } else {
+        @has_merged(old self, other, any_name)
+      }
     }
 
-    invariant every slot: Slot {
-      @total_at(slot) + _rest.entry_list().sum(left => left.value.counted.sum_at(slot))
-        == (old self).total_at(slot) + other.total_at(slot)
+    invariant if @has_counted_no_more_than(old self, other) {
+      every slot: Slot {
+        @total_at(slot) + _rest.entry_list().sum(left => left.value.counted.sum_at(slot))
+          == (old self).total_at(slot) + other.total_at(slot)
+      }
     }
 
-    @by_name[name] = known
+    spec before = self
+    @merge_site(name, theirs)
+
+    // If no waiting report has been counted so far, none had been before this site.
+    prove if @has_counted_no_more_than(old self, other) {
+      before.has_counted_no_more_than(old self, other)
+        and @site_named(name).position == max(before.site_named(name).position, theirs.position)
+    }
   }
 
   @barred.add_all(other.barred)
 }
 
+fn Collector.merge_site(edit self, name: SiteName, theirs: Site) {
+  spec ours = (old self).site_named(name)
+
+  proved require theirs.fits(@plan) and not @barred.has(name)
+  proved require @site_named(name).position == 0 or theirs.position == 0
+  claim identical(@barred, old @barred)
+  claim @by_name.get(name) is some(merged)
+    and if (old @by_name).has(name) {
+      merged.is_merge_of(ours, theirs)
+    } else {
+      identical(merged, theirs)
+    }
+
+  claim every other: SiteName {
+    other == name or identical(@by_name.get(other), (old @by_name).get(other))
+  }
+
+  claim if @site_named(name).position == max(ours.position, theirs.position) {
+    every slot: Slot {
+      @total_at(slot) == (old self).total_at(slot) + theirs.counted.sum_at(slot)
+    }
+  }
+
+  claim every history: History {
+    if (old self).is_true(history) and theirs.is_true(history, @plan, name) { @is_true(history) }
+  }
+
+  if edit @by_name.get(name) is some(known) {
+    known.merge(theirs, @plan, name)
+  } else {
+    @by_name[name] = theirs
+  }
+}
+
 fn Collector.clashes_with(self, other: Collector) -> List<SiteName> {
   claim every name: SiteName { result.has(name) == @is_clash(other, name) }
 
-  ours = @by_name.keys().filter(name => other.by_name.has(name) or other.barred.has(name))
+  ours = @by_name.keys()
+    .filter(name => other.barred.has(name) or (@has_counted(name) and other.has_counted(name)))
   ours + other.by_name.keys().filter(name => @barred.has(name))
+}
+
+fn Collector.has_counted(self, name: SiteName) -> Bool {
+  @by_name.get(name) is some(known) and known.position > 0
 }
 
 // Returns the sketch of all that's been counted. Each call adds up the sites' sums afresh.
@@ -271,14 +328,31 @@ spec fn Collector.is_clash(self, other: Collector, name: SiteName) -> Bool {
     or (other.by_name.has(name) and @barred.has(name))
 }
 
-// Whether it has all of `source`'s sites just as they are there, and answers their reports alike.
-spec fn Collector.has_sites_of(self, source: Collector) -> Bool {
-  every name, known in source.by_name {
-    @by_name.get(name) is some(kept) and identical(kept, known)
-  }
-    and every sent: Report {
-      if source.by_name.has(sent.site) { @answer_to(sent) == source.answer_to(sent) }
+// Whether it has the merge of a site that both collectors list, or else just what either one has.
+spec fn Collector.has_merged(self, one: Collector, other: Collector, name: SiteName) -> Bool {
+  ours = one.by_name.get(name) else return identical(@by_name.get(name), other.by_name.get(name))
+  theirs = other.by_name.get(name) else return identical(@by_name.get(name), one.by_name.get(name))
+  @by_name.get(name) is some(merged) and merged.is_merge_of(ours, theirs)
+}
+
+// Whether it answers reports as `source` would, from the sites that only `source` lists.
+spec fn Collector.answers_as(self, source: Collector, other: Collector) -> Bool {
+  every sent: Report {
+    if source.by_name.has(sent.site) and not other.by_name.has(sent.site) {
+      @answer_to(sent) == source.answer_to(sent)
     }
+  }
+}
+
+// Whether no site is further on than it was in both collectors, so no waiting report was counted.
+internal spec fn Collector.has_counted_no_more_than(
+  self,
+  one: Collector,
+  other: Collector,
+) -> Bool {
+  every name, known in @by_name {
+    known.position <= max(one.site_named(name).position, other.site_named(name).position)
+  }
 }
 
 // Whether what's counted for each site is exactly its updates up to its position.

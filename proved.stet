@@ -130,16 +130,19 @@ pub fn collect(collector: Collector, past: ProofOnly<History>, stream: [Update])
   combined == plain
 }
 
-// Merging two collectors gives the merge of their sketches.
-pub fn merge_collectors(north: Collector, south: Collector) -> Bool {
+// Merging two collectors gives the merge of their sketches, unless it counts a waiting report.
+pub fn merge_collectors(north: Collector, south: Collector) -> ProofOnly<Bool> {
   claim if succeeds { result }
 
   var merged = copy north, both = north.sketch()
   merged.merge(south)
   both.merge(south.sketch())
   combined = merged.sketch()
-  proof same_sums_are_equal(combined, both)
-  combined == both
+  prove if merged.has_counted_no_more_than(north, south) { combined == both } by {
+    same_sums_are_equal(combined, both)
+  }
+
+  proof_only(not merged.has_counted_no_more_than(north, south) or combined == both)
 }
 
 // An edge cancels in a group that has both of its nodes, and isn't seen by one that has neither.

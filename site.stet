@@ -5,7 +5,7 @@ import ./collector { Answer }
 import ./field { Residue }
 import ./history as histories { History }
 import ./plan { Plan }
-import ./report { Position, Report, ReportNumber }
+import ./report { Position, Report, ReportNumber, SiteName }
 import ./sparse { SparseSketch }
 
 // A change report, and the fingerprint of the updates that came before it.
@@ -16,6 +16,8 @@ pub type Site {
   pub readonly counted: SparseSketch,
   waiting: Map<ReportNumber, Change>,
 }
+  claim @position > 0 or @counted.is_empty()
+
   // No report waits that's already covered, or that could be counted.
   claim every number, change in @waiting {
     number > @position and not (number - 1 == @position and change.follows == @counted.fingerprint)
@@ -99,6 +101,57 @@ pub fn Site.receive(edit self, take arrived: Report) -> Answer {
   if number <= @position { :counted } else { :waiting }
 }
 
+// Adds what another collector has for this site, when one of the two has counted nothing. That
+// one's reports arrive now, and if neither has counted any, they're `other`'s.
+pub fn Site.merge(edit self, other: Site, plan: Plan, name: SiteName) {
+  proved require @position == 0 or other.position == 0
+  claim @is_merge_of(old self, other)
+  claim if (old self).fits(plan) and other.fits(plan) { @fits(plan) }
+  claim every history: History {
+    if (old self).is_true(history, plan, name) and other.is_true(history, plan, name) {
+      @is_true(history, plan, name)
+    }
+  }
+
+  if other.position == 0 {
+    @receive_waiting(other, plan, name)
+  } else {
+    early = replace(edit self, other)
+    @receive_waiting(early, plan, name)
+  }
+}
+
+fn Site.receive_waiting(edit self, early: Site, plan: Plan, name: SiteName) {
+  claim @position >= old @position
+  claim @position > old @position or identical(@counted, old @counted)
+  claim every number: ReportNumber {
+    @is_waiting(number)
+      == (number > @position and ((old self).is_waiting(number) or early.is_waiting(number)))
+  }
+
+  claim if (old self).fits(plan) and early.fits(plan) { @fits(plan) }
+  claim every history: History {
+    if (old self).is_true(history, plan, name) and early.is_true(history, plan, name) {
+      @is_true(history, plan, name)
+    }
+  }
+
+  for number, change in early.waiting {
+    invariant every other: ReportNumber {
+      has_arrived = early.is_waiting(other) and not _rest.has(other)
+      @is_waiting(other) == (other > @position and ((old self).is_waiting(other) or has_arrived))
+    }
+
+    _ = @receive(Report {
+      plan,
+      site: name,
+      number,
+      kind: :change(change.follows),
+      sums: change.sums,
+    })
+  }
+}
+
 pub spec fn Site.is_waiting(self, number: ReportNumber) -> Bool { @waiting.has(number) }
 
 pub spec fn Site.answer_to(self, sent: Report) -> Answer {
@@ -121,6 +174,18 @@ pub spec fn Site.has_received(self, before: Site, sent: Report) -> Bool {
 
   has_moved_rightly and every other: ReportNumber {
     @is_waiting(other) == (other > @position and (before.is_waiting(other) or other == sent.number))
+  }
+}
+
+// It carries on from whichever was further on, and no report is forgotten until it passes that.
+pub spec fn Site.is_merge_of(self, ours: Site, theirs: Site) -> Bool {
+  ahead = if theirs.position > 0 { theirs } else { ours }
+  has_moved_rightly = @position > ahead.position
+    or (@position == ahead.position and identical(@counted, ahead.counted))
+
+  has_moved_rightly and every number: ReportNumber {
+    @is_waiting(number)
+      == (number > @position and (ours.is_waiting(number) or theirs.is_waiting(number)))
   }
 }
 

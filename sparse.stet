@@ -29,6 +29,8 @@ pub fn SparseSketch.new() -> SparseSketch {
   SparseSketch { rows: Map(), fingerprint: 0 }
 }
 
+pub fn SparseSketch.is_empty(self) -> Bool { @rows.is_empty() }
+
 // Whether these could be the sums of a stream with this plan.
 pub fn SparseSketch.fits(self, plan: Plan) -> Bool {
   @rows.all((node, own) => node < plan.node_count and own.fits(plan.rounds))

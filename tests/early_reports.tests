@@ -37,6 +37,61 @@ test "reports that reach the new collector before the merge are counted by it, o
   expect north.merge(south) fails ClashingSites { names: ["h"] }
 }
 
+test "an early report that's already counted or waiting is a repeat" {
+  var north = having_received([2])
+  south = having_received([1, 2])
+  north.merge(south)
+  expect north.sites() == [status("h", 2)]
+  expect north.sketch() == south.sketch()
+
+  north = having_received([3, 4])
+  north.merge(having_received([2, 3]))
+  expect north.sites() == [status("h", 0, [2, 3, 4])]
+  expect deliver(edit north, harbor_reports(), [1]) == [:counted]
+  expect north.sites() == [status("h", 4)]
+}
+
+// Another site that's also named "h" has got its report 2 to this collector.
+fn having_namesakes_report() -> Collector {
+  var reporter = Reporter(six_nodes(), "h")
+  first = report(edit reporter, [:add(2, 3)])
+  having_received([2], [first, report(edit reporter, [:add(3, 4)])])
+}
+
+test "an early report that followed other updates goes on waiting" {
+  var north = having_namesakes_report()
+  north.merge(having_received([1]))
+  expect north.sites() == [status("h", 1, [2])]
+  expect pieces(north) == [[0, 1], [2], [3], [4], [5]]
+}
+
+test "if neither has counted a site, the merged-in collector's reports are the ones that arrive" {
+  var north = having_namesakes_report(), south = having_received([2])
+  north.merge(south)
+  south.merge(having_namesakes_report())
+  _ = deliver(edit north, harbor_reports(), [1])
+  _ = deliver(edit south, harbor_reports(), [1])
+  expect north.sites() == [status("h", 1, [2])]
+  expect south.sites() == [status("h", 2)]
+}
+
+test "a merge that another site stops counts no early report, and only names that site" {
+  var north = having_received([2, 4]), south = having_received([1])
+  var reporter = Reporter(six_nodes(), "g")
+  sent = report(edit reporter, [:add(2, 3)])
+  expect north.receive(sent) == :counted and south.receive(sent) == :counted
+  saved = north.to_bytes()
+  expect north.merge(south) fails ClashingSites { names: ["g"] }
+  expect north.to_bytes() == saved
+}
+
+test "a site that one collector has barred is refused, even at position 0" {
+  var north = having_received([2, 4]), south = having_received([1])
+  south.drop_site("h")
+  expect north.merge(south) fails ClashingSites { names: ["h"] }
+  expect south.merge(north) fails ClashingSites { names: ["h"] }
+}
+
 // Returns five reports from each of two sites with one name, as if one were a restored copy.
 fn rival_reports(edit rng: random.Rng, plan: Plan) -> List<List<u8>> {
   var reports = List<List<u8>>()

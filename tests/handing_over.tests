@@ -119,10 +119,10 @@ fn expect_clash(one: Collector, other: Collector, names: List<SiteName>) {
   expect merged.to_bytes() == one.to_bytes()
 }
 
-test "a site that both collectors list is refused, however far each has got" {
+test "a site that both collectors have counted is refused, however far each has got" {
   var reporter = Reporter(six_nodes(), "x"), north = sample_north(), south = sample_south()
   reports = three_reports(edit reporter)
-  _ = deliver(edit north, reports, [each(1, 3)])
+  _ = deliver(edit north, reports, [1, each(1, 2, 3)])
   _ = deliver(edit south, reports, [1, each(1, 2)])
   south.drop_site("gone")
   expect_clash(north, south, ["x"])

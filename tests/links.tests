@@ -57,8 +57,10 @@ fn PlainCollector.drop_site(edit self, name: Str) {
 fn PlainCollector.clashes_with(self, other: PlainCollector) -> List<SiteName> {
   listed = @sites() + other.sites()
   dropped = @dropped + other.dropped
-  clashing = listed.filter(site => dropped.has(site.name)
-    or listed.count(it => it.name == site.name and it.position > 0) > 1)
+  clashing = listed.filter(
+    site => dropped.has(site.name)
+      or listed.count(it => it.name == site.name and it.position > 0) > 1
+  )
   Set.of(clashing.map(site => copy site.name)).keys().sorted()
 }
 

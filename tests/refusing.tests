@@ -138,7 +138,7 @@ test "a good checksum doesn't let in a collector that breaks the rules" {
   expect sealed("CSC1", bytes.encode(forged)) == saved
   edit site = forged.by_name["a"]
   match each(0..5) {
-    0 => site.position = each(-1, 3)
+    0 => site.position = each(-1, 0, 3)
     1 => site.waiting[2] = ForgedChange { ..site.waiting[3], follows: site.counted.fingerprint }
     2 => break_a_rule(edit site.counted)
     3 => break_a_rule(edit site.waiting[3].sums)
