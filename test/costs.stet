@@ -1,5 +1,5 @@
-// Checks that reports and merges cost by the nodes that they touch, on plans with a million nodes
-// or more.
+// Checks that reports and merges cost by what they touch, and not by the plan's node count or by
+// what else the collector holds.
 
 import connectivity { Collector, Plan, Reporter, Sketch, Update }
 
@@ -86,6 +86,44 @@ fn check_merge(plan: Plan) {
   if listed.size != 1000 or listed.any(site => site.position != 1) { panic("the sites are wrong") }
 }
 
+fn check_many_merges() {
+  plan = Plan(6, 7)
+  regions = List.filled_by(40_000, site => {
+    var reporter = Reporter(plan, "site {site}"), collector = Collector(plan)
+    reporter.add(0, 1)
+    count(edit collector, reporter.cut_change_report())
+    collector
+  })
+
+  start = Clock.monotonic()
+  var whole = Collector(plan)
+  for other in regions { whole.merge(other) }
+  elapsed = Clock.monotonic() - start
+  Console.print("merging 40,000 collectors takes {elapsed}")
+  if elapsed >= 2s { panic("many merges took too long") }
+  if whole.sites().size != 40_000 { panic("a merged site is missing") }
+}
+
+fn check_full_reports_behind_backlog() {
+  plan = Plan(6, 7)
+  var reporter = Reporter(plan, "a"), collector = Collector(plan), full_reports = List<List<u8>>()
+  reporter.add(0, 1)
+  for _ in 0..80_000 {
+    full_reports.push(reporter.cut_full_report())
+    _ = reporter.cut_change_report()
+    if collector.receive(reporter.cut_change_report()) != :waiting { panic("a report didn't wait") }
+  }
+
+  start = Clock.monotonic()
+  for sent in full_reports { count(edit collector, sent) }
+  elapsed = Clock.monotonic() - start
+  Console.print("80,000 full reports behind a backlog take {elapsed}")
+  if elapsed >= 2s { panic("the full reports took too long") }
+
+  site = collector.sites()[0]
+  if site.position != 239_998 or site.waiting != [240_000] { panic("the backlog is wrong") }
+}
+
 fn main() {
   plan = Plan(1_000_000, 5)
   check_sizes(plan)
@@ -96,4 +134,6 @@ fn main() {
 
   // A merge that visited every node could still pass on a million, but not on the largest plan.
   check_merge(Plan { ..plan, node_count: 1 << 30 })
+  check_many_merges()
+  check_full_reports_behind_backlog()
 }
