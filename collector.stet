@@ -236,12 +236,23 @@ fn Collector.merge_site(edit self, name: SiteName, theirs: Site) {
   }
 }
 
+// This only goes through `other`'s names, so the sites that a merge leaves alone cost nothing.
 fn Collector.clashes_with(self, other: Collector) -> List<SiteName> {
   claim every name: SiteName { result.has(name) == @is_clash(other, name) }
 
-  ours = @by_name.keys()
-    .filter(name => other.barred.has(name) or (@has_counted(name) and other.has_counted(name)))
-  ours + other.by_name.keys().filter(name => @barred.has(name))
+  var clashing = other.by_name.keys().filter(name => {
+    @barred.has(name) or (@has_counted(name) and other.has_counted(name))
+  })
+
+  for name in other.barred {
+    invariant every any_name: SiteName {
+      clashing.has(any_name) == (@is_clash(other, any_name) and not _rest.has(any_name))
+    }
+
+    if @by_name.has(name) { clashing.push(name) }
+  }
+
+  clashing
 }
 
 fn Collector.has_counted(self, name: SiteName) -> Bool {
