@@ -1,25 +1,22 @@
 // What a collector keeps for one site, and the rules for when its reports are counted.
 
 import bytes { Bytes }
+import ./backlog { Backlog, Change }
 import ./collector { Answer }
-import ./field { Residue }
 import ./history as histories { History }
 import ./plan { Plan }
 import ./report { Position, Report, ReportNumber, SiteName }
 import ./sparse { SparseSketch }
 
-// A change report, and the fingerprint of the updates that came before it.
-data Change { follows: Residue, sums: SparseSketch }
-
 pub type Site {
   pub readonly position: Position,
   pub readonly counted: SparseSketch,
-  waiting: Map<ReportNumber, Change>,
+  waiting: Backlog,
 }
   claim @position > 0 or @counted.is_empty()
 
   // No report waits that's already covered, or that could be counted.
-  claim every number, change in @waiting {
+  claim every number, change in @waiting.by_number {
     number > @position and not (number - 1 == @position and change.follows == @counted.fingerprint)
   }
 
@@ -27,18 +24,16 @@ pub Site is Equal
 pub Site is Bytes
 
 pub fn Site.new() -> Site {
-  Site { position: 0, counted: SparseSketch(), waiting: Map() }
+  Site { position: 0, counted: SparseSketch(), waiting: Backlog() }
 }
 
-pub fn Site.fits(self, plan: Plan) -> Bool {
-  @counted.fits(plan) and @waiting.all((_, change) => change.sums.fits(plan))
-}
+pub fn Site.fits(self, plan: Plan) -> Bool { @counted.fits(plan) and @waiting.fits(plan) }
 
 pub fn Site.waiting_numbers(self) -> List<ReportNumber> {
   claim result.sorted((a, b) => a <= b)
   claim every number: ReportNumber { result.has(number) == @is_waiting(number) }
 
-  @waiting.keys().sorted()
+  @waiting.by_number.keys().sorted()
 }
 
 pub fn Site.receive(edit self, take arrived: Report) -> Answer {
@@ -61,27 +56,27 @@ pub fn Site.receive(edit self, take arrived: Report) -> Answer {
     :full => {
       @counted = take arrived.sums
       @position = number
-      @waiting.retain((other, _) => other > number)
+      @waiting.discard_up_to(number)
     }
     :change(follows) => {
-      if @waiting.has(number) { return :repeat }
-      @waiting[number] = Change { follows, sums: take arrived.sums }
+      if @waiting.by_number.has(number) { return :repeat }
+      @waiting.add(number, Change { follows, sums: take arrived.sums })
     }
   }
 
   while @position.checked_add(1) is some(next)
-      and @waiting.get(next) is some(change)
+      and @waiting.by_number.get(next) is some(change)
       and change.follows == @counted.fingerprint {
     invariant if (old self).answer_to(sent) == :waiting {
       @position == old @position
         and identical(@counted, old @counted)
-        and every other, held in @waiting {
+        and every other, held in @waiting.by_number {
           not (other - 1 == @position and held.follows == @counted.fingerprint)
         }
     } else {
       number <= @position
         or (number - 1 == @position
-          and @waiting.get(number) is some(held)
+          and @waiting.by_number.get(number) is some(held)
           and held.follows == @counted.fingerprint)
     }
 
@@ -93,11 +88,9 @@ pub fn Site.receive(edit self, take arrived: Report) -> Answer {
 
     @counted.merge(change.sums)
     @position = next
-    @waiting.swap_remove(next)
+    @waiting.discard_up_to(next)
   }
 
-  // A long backlog shouldn't keep its room once it has been counted.
-  if @waiting.is_empty() { @waiting.shrink_to_fit() }
   if number <= @position { :counted } else { :waiting }
 }
 
@@ -136,7 +129,7 @@ fn Site.receive_waiting(edit self, early: Site, plan: Plan, name: SiteName) {
     }
   }
 
-  for number, change in early.waiting {
+  for number, change in early.waiting.by_number {
     invariant every other: ReportNumber {
       has_arrived = early.is_waiting(other) and not _rest.has(other)
       @is_waiting(other) == (other > @position and ((old self).is_waiting(other) or has_arrived))
@@ -152,7 +145,7 @@ fn Site.receive_waiting(edit self, early: Site, plan: Plan, name: SiteName) {
   }
 }
 
-pub spec fn Site.is_waiting(self, number: ReportNumber) -> Bool { @waiting.has(number) }
+pub spec fn Site.is_waiting(self, number: ReportNumber) -> Bool { @waiting.by_number.has(number) }
 
 pub spec fn Site.answer_to(self, sent: Report) -> Answer {
   if sent.number <= @position { return :repeat }
@@ -192,7 +185,7 @@ pub spec fn Site.is_merge_of(self, ours: Site, theirs: Site) -> Bool {
 // Whether what's counted is exactly the site's updates up to its position, and what waits is true.
 pub spec fn Site.is_true(self, history: History, plan: Plan, name: Text) -> Bool {
   histories.is_up_to(history, plan, name, @position, @counted)
-    and every number, change in @waiting {
+    and every number, change in @waiting.by_number {
       histories.is_change(history, plan, name, number, change.follows, change.sums)
     }
 }
