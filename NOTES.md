@@ -31,6 +31,8 @@ None.
     report from before the restore changes the collector.
 17. A full report's time doesn't grow with the reports that it leaves waiting, or with how far its
     number jumps.
+18. A site's room follows the nodes and the waiting reports that it holds now, in a collector and in
+    a reporter, and not the most that it has ever held.
 
 ## Other rules that a user would notice
 - Each edge has a count, additions minus removals, and is in the graph while that's above zero. So

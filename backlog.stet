@@ -1,6 +1,7 @@
 // The change reports that wait for one site.
 
 import ./field { Residue }
+import ./peak { Peak }
 import ./plan { Plan }
 import ./report { Position, ReportNumber }
 import ./sparse { SparseSketch }
@@ -8,9 +9,14 @@ import ./sparse { SparseSketch }
 // A change report, and the fingerprint of the updates that came before it.
 pub data Change { follows: Residue, sums: SparseSketch }
 
-// The heap finds the lowest reports without a look at the rest. It's only an index, so it isn't
-// compared or saved.
-pub type Backlog { pub readonly by_number: Map<ReportNumber, Change>, numbers: Heap<ReportNumber> }
+// Only the reports are compared and saved.
+pub type Backlog {
+  pub readonly by_number: Map<ReportNumber, Change>,
+
+  // This finds the lowest reports without a look at the rest.
+  numbers: Heap<ReportNumber>,
+  peak: Peak = Peak(),
+}
   claim is_heap(@numbers.items(), is_lower)
   claim every number, _ in @by_number { @numbers.items().has(number) }
 
@@ -67,6 +73,7 @@ pub fn Backlog.discard_up_to(edit self, position: Position) {
     }
   }
 
+  size_before = @by_number.size
   while @numbers.peek() is some(lowest) and lowest <= position {
     invariant every number: ReportNumber {
       number <= position or identical(@by_number.get(number), (old @by_number).get(number))
@@ -76,8 +83,8 @@ pub fn Backlog.discard_up_to(edit self, position: Position) {
     @numbers.pop(is_lower)
   }
 
-  // A long backlog shouldn't keep its room once it has been counted.
-  if @by_number.is_empty() {
+  // Most sites have nothing waiting, and shouldn't keep even a little room for it.
+  if @peak.should_shrink(size_before, @by_number.size) or @by_number.is_empty() {
     @by_number.shrink_to_fit()
     @numbers.shrink_to_fit()
   }

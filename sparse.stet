@@ -1,4 +1,4 @@
-// The sums of one site's updates, in room that follows the nodes that they touched.
+// The sums of one site's updates, in room that follows the nodes whose sums aren't zero.
 
 import bytes { Bytes }
 import ./batch { Batch }
@@ -6,35 +6,64 @@ import ./cell { Cell }
 import ./connectivity { Update }
 import ./edge { Edge, Node, UnknownNode, checked_node }
 import ./field { Residue, prime }
+import ./peak { Peak }
 import ./plan { Plan, Rounds, max_nodes }
 import ./row { Row }
 import ./sums { Slot }
 
 // The rows of a sketch, without those that are all zeros. Its owner keeps the plan.
 pub type SparseSketch {
-  rows: Map<Node, Row>,
+  rows: Rows,
 
   // The sum of the edges' fingerprints, each weighted by its count. It tells one stream's sums from
   // another's without comparing their rows.
   pub readonly fingerprint: Residue,
 }
-  claim every _, own in @rows { not own.is_empty() }
+  claim every _, own in @rows.by_node { not own.is_empty() }
 
 pub SparseSketch is Equal
 pub SparseSketch is Bytes
 
+// The peak isn't compared or written.
+type Rows { by_node: Map<Node, Row>, peak: Peak = Peak() }
+
+Rows is Equal {
+  fn equals(self, other: Rows) -> Bool {
+    claim result == (@by_node == other.by_node)
+
+    // Rows that are read back are only known to be equal, and they have to fit their plan too.
+    claim every plan: Plan {
+      if result { @fits(plan) == other.fits(plan) }
+    }
+
+    @by_node == other.by_node
+  }
+}
+
+pub Rows is StandIn {
+  fn stand_in(self) -> Map<Node, Row> { copy @by_node }
+  fn from_stand_in(take by_node: Map<Node, Row>) -> Rows? { Rows { by_node } }
+}
+
+fn Rows.fits(self, plan: Plan) -> Bool {
+  @by_node.all((node, own) => node < plan.node_count and own.fits(plan.rounds))
+}
+
+// Every change to the rows ends with this.
+fn Rows.give_back_room(edit self, size_before: Size) {
+  if @peak.should_shrink(size_before, @by_node.size) { @by_node.shrink_to_fit() }
+}
+
 pub fn SparseSketch.new() -> SparseSketch {
   claim every slot: Slot { result.sum_at(slot) == 0 }
 
-  SparseSketch { rows: Map(), fingerprint: 0 }
+  SparseSketch { rows: Rows { by_node: Map() }, fingerprint: 0 }
 }
 
-pub fn SparseSketch.is_empty(self) -> Bool { @rows.is_empty() }
+pub fn SparseSketch.is_empty(self) -> Bool { @rows.by_node.is_empty() }
 
 // Whether these could be the sums of a stream with this plan.
-pub fn SparseSketch.fits(self, plan: Plan) -> Bool {
-  @rows.all((node, own) => node < plan.node_count and own.fits(plan.rounds))
-}
+pub fn SparseSketch.fits(self, plan: Plan) -> Bool { @rows.fits(plan) }
 
 pub fn SparseSketch.apply(edit self, update: Update, plan: Plan) fails UnknownNode {
   claim fails == not sums.has_known_nodes(update, plan)
@@ -51,8 +80,10 @@ pub fn SparseSketch.apply(edit self, update: Update, plan: Plan) fails UnknownNo
   added = changed.cell(plan.seed)
   change = if update is :add(_, _) { added } else { added.negated() }
   placement = changed.placement(plan.seed)
+  size_before = @rows.by_node.size
   @add_to_row(changed.low, change, placement, plan.rounds)
   @add_to_row(changed.high, change.negated(), placement, plan.rounds)
+  @rows.give_back_room(size_before)
   @fingerprint = field.add(@fingerprint, change.fingerprints)
 }
 
@@ -66,13 +97,15 @@ pub fn SparseSketch.apply_all(edit self, updates: [Update], plan: Plan) fails Un
     }
   }
 
-  Batch(updates, plan).apply_to_sparse(edit @rows, plan)
+  size_before = @rows.by_node.size
+  Batch(updates, plan).apply_to_sparse(edit @rows.by_node, plan)
+  @rows.give_back_room(size_before)
   for update in updates {
     @fingerprint = field.add(@fingerprint, fingerprint_of(update, plan))
   }
 }
 
-// This takes time by the size of `other` alone.
+// On average, this takes time by the size of `other` alone.
 pub fn SparseSketch.merge(edit self, other: SparseSketch) {
   claim every slot: Slot {
     @sum_at(slot) == ((old self).sum_at(slot) + other.sum_at(slot)) % prime
@@ -83,7 +116,8 @@ pub fn SparseSketch.merge(edit self, other: SparseSketch) {
     if (old self).fits(plan) and other.fits(plan) { @fits(plan) }
   }
 
-  for node, theirs in other.rows {
+  size_before = @rows.by_node.size
+  for node, theirs in other.rows.by_node {
     invariant every slot: Slot {
       @sum_at(slot)
         == if slot.node < max_nodes and _rest.has(slot.node) {
@@ -93,11 +127,12 @@ pub fn SparseSketch.merge(edit self, other: SparseSketch) {
         }
     }
 
-    edit own = @rows.get_or_insert(node, Row.new())
+    edit own = @rows.by_node.get_or_insert(node, Row.new())
     own.merge(theirs)
-    if own.is_empty() { @rows.swap_remove(node) }
+    if own.is_empty() { @rows.by_node.swap_remove(node) }
   }
 
+  @rows.give_back_room(size_before)
   @fingerprint = field.add(@fingerprint, other.fingerprint)
 }
 
@@ -109,9 +144,9 @@ pub fn SparseSketch.sorted(take self) -> SparseSketch {
     if (old self).fits(plan) { result.fits(plan) }
   }
 
-  var pairs = (take @rows).into_list()
+  var pairs = (take @rows.by_node).into_list()
   pairs.sort_by_int(pair => pair.0)
-  SparseSketch { rows: Map.of_pairs(pairs), fingerprint: @fingerprint }
+  SparseSketch { rows: Rows { by_node: Map.of_pairs(pairs) }, fingerprint: @fingerprint }
 }
 
 // Adds these sums to the rows of a whole sketch.
@@ -123,7 +158,7 @@ pub fn SparseSketch.add_to(self, edit rows: [Row], plan: Plan) {
       == (sums.sum_at(old rows, slot.node, slot.index, slot.part) + @sum_at(slot)) % prime
   }
 
-  for node, own in @rows {
+  for node, own in @rows.by_node {
     invariant every slot: Slot {
       sums.sum_at(rows, slot.node, slot.index, slot.part)
         == if slot.node < max_nodes and _rest.has(slot.node) {
@@ -147,10 +182,10 @@ fn SparseSketch.add_to_row(edit self, node: Node, change: Cell, placement: u64, 
       }
   }
 
-  edit own = @rows.get_or_insert(node, Row.new())
+  edit own = @rows.by_node.get_or_insert(node, Row.new())
   own.prefetch(placement, rounds)
   own.add(change, placement, rounds)
-  if own.is_empty() { @rows.swap_remove(node) }
+  if own.is_empty() { @rows.by_node.swap_remove(node) }
 }
 
 fn fingerprint_of(update: Update, plan: Plan) -> Residue {
@@ -162,4 +197,4 @@ fn fingerprint_of(update: Update, plan: Plan) -> Residue {
   if update is :add(_, _) { added } else { field.negate(added) }
 }
 
-pub spec fn SparseSketch.sum_at(self, slot: Slot) -> Int { sums.sparse_sum_at(@rows, slot) }
+pub spec fn SparseSketch.sum_at(self, slot: Slot) -> Int { sums.sparse_sum_at(@rows.by_node, slot) }
