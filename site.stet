@@ -60,26 +60,19 @@ pub fn Site.receive(edit self, take arrived: Report) -> Answer {
     }
     :change(follows) => {
       if @waiting.by_number.has(number) { return :repeat }
-      @waiting.add(number, Change { follows, sums: take arrived.sums })
+      if number - 1 != @position or follows != @counted.fingerprint {
+        @waiting.add(number, Change { follows, sums: take arrived.sums })
+        return :waiting
+      }
+
+      @counted.merge(arrived.sums)
+      @position = number
     }
   }
 
   while @position.checked_add(1) is some(next)
       and @waiting.by_number.get(next) is some(change)
       and change.follows == @counted.fingerprint {
-    invariant if (old self).answer_to(sent) == :waiting {
-      @position == old @position
-        and identical(@counted, old @counted)
-        and every other, held in @waiting.by_number {
-          not (other - 1 == @position and held.follows == @counted.fingerprint)
-        }
-    } else {
-      number <= @position
-        or (number - 1 == @position
-          and @waiting.by_number.get(number) is some(held)
-          and held.follows == @counted.fingerprint)
-    }
-
     invariant every history: History {
       if (old self).is_true(history, sent.plan, sent.site) and histories.is_true(history, sent) {
         @is_true(history, sent.plan, sent.site)
@@ -91,7 +84,7 @@ pub fn Site.receive(edit self, take arrived: Report) -> Answer {
     @waiting.discard_up_to(next)
   }
 
-  if number <= @position { :counted } else { :waiting }
+  :counted
 }
 
 // Adds what another collector has for this site, when one of the two has counted nothing. That
