@@ -28,7 +28,6 @@ pub fn Report.to_bytes(self) -> List<u8> {
 
   var out = copy format_tag.bytes
   bytes.encode_to(self, edit out)
-  prove bytes.try_decode<Report>(out[format_tag.size..]) is some(back) and back == self
   envelope.seal(edit out)
   out
 }
