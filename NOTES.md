@@ -25,8 +25,8 @@ None.
 14. Merging collectors gives the sites and barred names of both, and the merge of their sketches,
     apart from waiting reports that it counts. It never counts an update twice or loses a counted
     one. Each site carries on as it would have, with no full report.
-15. No merge changes the collector that's merged in. Its time follows what it takes over, and not the
-    plan's node count or the sites that it leaves alone.
+15. No merge changes the collector that's merged in. Its time follows what it takes over, and not
+    the plan's node count or the sites that it leaves alone.
 16. Once a restored site's full report is counted under a number above all that it ever used, no
     report from before the restore changes the collector.
 17. A full report's time doesn't grow with the reports that it leaves waiting, or with how far its
