@@ -6,6 +6,7 @@ import ./envelope
 import ./field { Residue }
 import ./plan { Plan }
 import ./sparse { SparseSketch }
+import ./sums { Slot }
 
 // The digit has to change whenever a sketch's does.
 const format_tag = "CSR1"
@@ -25,6 +26,13 @@ Report is Bytes
 
 pub fn Report.to_bytes(self) -> List<u8> {
   claim if @sums.fits(@plan) { Report.from_bytes(result) == self }
+
+  // Rows have their own test for `==`, so this spares callers from looking inside it.
+  claim if @sums.fits(@plan) {
+    every slot: Slot {
+      Report.from_bytes(result).sums.sum_at(slot) == @sums.sum_at(slot)
+    }
+  }
 
   var out = copy format_tag.bytes
   bytes.encode_to(self, edit out)
