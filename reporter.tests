@@ -44,6 +44,27 @@ test "a report's bytes don't show the order of its updates, or those that cancel
   expect batched.cut_full_report() == one_by_one.cut_full_report()
 }
 
+test "a loop and canceled edges leave no trace in a report, even at the largest plan's last node" {
+  largest = Plan { node_count: 1 << 30, seed: 7, rounds: 2 }
+  last = largest.node_count - 1
+  updates: List<Update> = [
+    :add(0, last),
+    :add(last, last - 1),
+    :add(3, 3),
+    :remove(0, last),
+    :remove(last, last - 1),
+  ]
+
+  var reporter = Reporter(largest, "a"), quiet = Reporter(largest, "a")
+  if each(false, true) {
+    reporter.apply_all(updates)
+  } else {
+    for update in updates { reporter.apply(update) }
+  }
+
+  expect reporter.cut_change_report() == quiet.cut_change_report()
+}
+
 test "a reporter with an empty name is refused" {
   expect Reporter(small_plan, "") fails EmptySiteName {}
   expect Reporter(small_plan, " ").site == " "

@@ -34,6 +34,23 @@ test "dropping the site that added an edge leaves another's removal unmatched" {
   expect recovery.over_removed == [Edge { low: 0, high: 1 }]
 }
 
+test "after a drop, another site's removal cancels a third site's edge, with no warning" {
+  var a = Reporter(six_nodes(), "a"), b = Reporter(six_nodes(), "b"), c = Reporter(six_nodes(), "c")
+  var collector = Collector(six_nodes())
+  expect collector.receive(report(edit a, [:add(0, 1)])) == :counted
+  expect collector.receive(report(edit b, [:remove(0, 1)])) == :counted
+  expect collector.receive(report(edit c, [:add(0, 1)])) == :counted
+  expect pieces(collector) == [[0, 1], [2], [3], [4], [5]]
+
+  collector.drop_site("a")
+  recovery = collector.sketch().recover()
+  expect pieces(collector) == [[0], [1], [2], [3], [4], [5]]
+  expect recovery.is_complete() and recovery.over_removed.is_empty()
+
+  collector.drop_site("b")
+  expect pieces(collector) == [[0, 1], [2], [3], [4], [5]]
+}
+
 test "a dropped site's waiting reports go too, and no kind of report brings it back" {
   var reporter = Reporter(six_nodes(), "a"), collector = Collector(six_nodes())
   reports = three_reports(edit reporter) + [reporter.cut_full_report()]

@@ -51,6 +51,55 @@ test "an early report that's already counted or waiting is a repeat" {
   expect north.sites() == [status("h", 4)]
 }
 
+test "a collector that has counted nothing can be merged in twice, or into itself" {
+  var north = having_received([1]), south = having_received([2, 4])
+  north.merge(south)
+  expect north.sites() == [status("h", 2, [4])]
+
+  north_saved = north.to_bytes()
+  north.merge(south)
+  expect north.to_bytes() == north_saved
+
+  south_saved = south.to_bytes()
+  south.merge(copy south)
+  expect south.to_bytes() == south_saved
+}
+
+// Returns North, South and a full report that's on its way. South has counted the site's report 1,
+// the full report is 1,001, and 1,002 waits at North.
+fn before_full_report_arrives() -> (Collector, Collector, List<u8>) {
+  var reporter = Reporter(six_nodes(), "h")
+  var north = Collector(six_nodes()), south = Collector(six_nodes())
+  expect south.receive(report(edit reporter, [:add(0, 1)])) == :counted
+  full = reporter.cut_full_report(past: 1000)
+  expect north.receive(report(edit reporter, [:add(1, 2)])) == :waiting
+  (north, south, full)
+}
+
+test "an early report goes on waiting for a full one that arrives after the merge" {
+  var (north, south, full) = before_full_report_arrives()
+  north.merge(south)
+  expect north.sites() == [status("h", 1, [1002])]
+
+  expect north.receive(full) == :counted
+  expect north.sites() == [status("h", 1002)]
+  expect pieces(north) == [[0, 1, 2], [3], [4], [5]]
+}
+
+test "a merge counts an early report behind a full one that the retired collector counted" {
+  var (north, south, full) = before_full_report_arrives()
+  expect south.receive(full) == :counted
+  north.merge(south)
+  expect north.sites() == [status("h", 1002)]
+  expect pieces(north) == [[0, 1, 2], [3], [4], [5]]
+}
+
+test "a full report that the new collector counts too soon stops the merge" {
+  var (north, south, full) = before_full_report_arrives()
+  expect north.receive(full) == :counted
+  expect north.merge(south) fails ClashingSites { names: ["h"] }
+}
+
 // Another site that's also named "h" has got its report 2 to this collector.
 fn having_namesakes_report() -> Collector {
   var reporter = Reporter(six_nodes(), "h")

@@ -1,4 +1,4 @@
-import connectivity { Plan, Sketch }
+import connectivity { Edge, Plan, Sketch }
 import random
 import ./streams { Step, sketch_of, small_plan }
 
@@ -26,6 +26,21 @@ test "one site's removal cancels another's addition" {
   there.remove(2, 1)
   here.merge(there)
   expect here == Sketch(small_plan(7))
+}
+
+test "a count that's doubled 60 times reads as below zero, and once more is back where it began" {
+  var sketch = Sketch(Plan(6, 7))
+  sketch.add(0, 1)
+  at_first = sketch.to_bytes()
+  for _ in 0..60 { sketch.merge(copy sketch) }
+
+  recovery = sketch.recover()
+  expect recovery.pieces.size == 6 and not recovery.is_complete()
+  expect recovery.over_removed == [Edge { low: 0, high: 1 }]
+  expect recovery.connection(0, 1) == :unknown
+
+  sketch.merge(copy sketch)
+  expect sketch.to_bytes() == at_first
 }
 
 test "a sketch with another plan is refused, and changes nothing" {
