@@ -1,6 +1,8 @@
-import bytes { Bytes }
 import connectivity { Collector, Plan, Refusal, Reporter, Sketch }
-import crc
+import ./forging {
+  ForgedCell, ForgedChange, ForgedCollector, ForgedReport, ForgedReporter, ForgedRow, ForgedSums,
+  unsealed, with_each_byte_as,
+}
 import ./sites { deliver, report, six_nodes, status, three_reports }
 
 // Site "a" is at position 1 with 3 waiting, and "gone" was dropped.
@@ -55,42 +57,6 @@ test "a report is refused wherever it's damaged or cut short" {
   expect_refused(one_round, sent, reason)
 }
 
-// These are written as the real types are, but can hold what no reporter or collector would.
-data ForgedCell { count: Int, ids: Int, fingerprints: Int }
-data ForgedRow { cells: List<ForgedCell> }
-data ForgedSums { rows: Map<Int, ForgedRow>, fingerprint: Int }
-type ForgedKind = full | change(Int)
-data ForgedChange { follows: Int, sums: ForgedSums }
-data ForgedSite { position: Int, counted: ForgedSums, waiting: Map<Int, ForgedChange> }
-
-data ForgedReport is Bytes {
-  plan: Plan,
-  site: Text,
-  number: Int,
-  kind: ForgedKind,
-  sums: ForgedSums,
-}
-
-data ForgedCollector is Bytes { plan: Plan, by_name: Map<Text, ForgedSite>, barred: Set<Text> }
-
-data ForgedReporter is Bytes {
-  plan: Plan,
-  site: Text,
-  last_number: Int,
-  reported: ForgedSums,
-  unreported: ForgedSums,
-}
-
-fn sealed(tag: Str, contents: [u8]) -> List<u8> {
-  var out = concat([tag, contents])
-  out.put_le32(crc.crc32c(0, out))
-  out
-}
-
-fn unsealed<T: Bytes<bytes.Anywhere>>(input: [u8]) -> T {
-  bytes.try_decode<T>(input[4..input.size - 4]) else panic("a forgery has the real fields")
-}
-
 fn break_a_rule(edit sums: ForgedSums) {
   stray = ForgedCell { count: 1, ids: 0, fingerprints: 0 }
   match each(0..7) {
@@ -107,7 +73,7 @@ fn break_a_rule(edit sums: ForgedSums) {
 test "a good checksum doesn't let in a report that breaks the rules" {
   sent = first_report(one_round, "new")
   var forged = unsealed<ForgedReport>(sent)
-  expect sealed("CSR1", bytes.encode(forged)) == sent
+  expect forged.to_bytes() == sent
   match each(0..4) {
     0 => forged.site = ""
     1 => forged.number = each(0, Int.min_value())
@@ -115,13 +81,13 @@ test "a good checksum doesn't let in a report that breaks the rules" {
     else => break_a_rule(edit forged.sums)
   }
 
-  expect_refused(one_round, sealed("CSR1", bytes.encode(forged)), :damaged)
+  expect_refused(one_round, forged.to_bytes(), :damaged)
 }
 
 test "a good checksum doesn't let in a reporter that breaks the rules" {
   saved = Reporter(one_round, "a").to_bytes()
   var forged = unsealed<ForgedReporter>(saved)
-  expect sealed("CSS1", bytes.encode(forged)) == saved
+  expect forged.to_bytes() == saved
   match each(0..4) {
     0 => forged.site = ""
     1 => forged.last_number = -1
@@ -129,13 +95,13 @@ test "a good checksum doesn't let in a reporter that breaks the rules" {
     else => break_a_rule(edit forged.unreported)
   }
 
-  expect Reporter.from_bytes(sealed("CSS1", bytes.encode(forged))) fails :damaged
+  expect Reporter.from_bytes(forged.to_bytes()) fails :damaged
 }
 
 test "a good checksum doesn't let in a collector that breaks the rules" {
   saved = busy_collector(one_round).to_bytes()
   var forged = unsealed<ForgedCollector>(saved)
-  expect sealed("CSC1", bytes.encode(forged)) == saved
+  expect forged.to_bytes() == saved
   edit site = forged.by_name["a"]
   match each(0..5) {
     0 => site.position = each(-1, 0, 3)
@@ -145,7 +111,7 @@ test "a good checksum doesn't let in a collector that breaks the rules" {
     else => forged.barred.add("a")
   }
 
-  expect Collector.from_bytes(sealed("CSC1", bytes.encode(forged))) fails :damaged
+  expect Collector.from_bytes(forged.to_bytes()) fails :damaged
 }
 
 test "the largest number can wait and be counted" {
@@ -153,12 +119,12 @@ test "the largest number can wait and be counted" {
   var collector = Collector(one_round)
   forged.number = Int.max_value()
   forged.kind = :change(forged.sums.fingerprint)
-  last = sealed("CSR1", bytes.encode(forged))
+  last = forged.to_bytes()
   expect collector.receive(last) == :waiting
 
   forged.number -= 1
   forged.kind = :full
-  expect collector.receive(sealed("CSR1", bytes.encode(forged))) == :counted
+  expect collector.receive(forged.to_bytes()) == :counted
   expect collector.sites() == [status("a", Int.max_value())]
   expect collector.receive(last) == :repeat
 }
@@ -171,15 +137,6 @@ test "a few bytes that name the largest plan take no room to read" {
   sent = report(edit reporter, [:add(0, (1 << 30) - 1)])
   expect collector.receive(sent) == :counted
   expect_refused(one_round, sent, :other_plan)
-}
-
-// Returns a copy of `input` for each of its bytes, with that one replaced and the checksum mended.
-fn with_each_byte_as(value: u8, input: [u8]) -> List<List<u8>> {
-  List.filled_by(input.size - 8, at => {
-    var contents = copy input[4..input.size - 4]
-    contents[at] = value
-    sealed(input[..4].utf8_lossy(), contents)
-  })
 }
 
 test "no byte crashes a reader, even under a good checksum" (value: u8) {

@@ -1,7 +1,6 @@
-import bytes { Bytes }
 import codec
 import connectivity { Plan, Sketch, Unreadable }
-import crc
+import ./forging { ForgedCell, ForgedRow, ForgedSketch, unsealed }
 import ./streams { Step, sketch_of, small_plan }
 
 test "a sketch reads back as it was written" (seed: u64, steps: List<Step>) {
@@ -51,25 +50,11 @@ test "a sketch that's cut short is refused" {
   expect Sketch.from_bytes(sent[..size]) fails reason
 }
 
-// These are written as a sketch is, but can hold what no stream would give.
-data ForgedCell { count: Int, ids: Int, fingerprints: Int }
-data ForgedRow { cells: List<ForgedCell> }
-data Forged is Bytes { plan: Plan, rows: List<ForgedRow> }
-
-fn Forged.sent(self) -> List<u8> {
-  var out = concat(["CSK1", bytes.encode(self)])
-  out.put_le32(crc.crc32c(0, out))
-  out
-}
-
-fn forged_sample() -> Forged {
-  sent = sample().to_bytes()
-  bytes.try_decode<Forged>(sent[4..sent.size - 4]) else panic("Forged has a sketch's fields")
-}
+fn forged_sample() -> ForgedSketch { unsealed<ForgedSketch>(sample().to_bytes()) }
 
 test "a good checksum doesn't let in sums that break a sketch's rules" {
   var forged = forged_sample()
-  expect Sketch.from_bytes(forged.sent()) == sample()
+  expect Sketch.from_bytes(forged.to_bytes()) == sample()
   match each(0..4) {
     0 => _ = forged.rows.pop()
     1 => forged.rows[0].cells.push(ForgedCell { count: 0, ids: 0, fingerprints: 0 })
@@ -77,7 +62,7 @@ test "a good checksum doesn't let in sums that break a sketch's rules" {
     else => forged.rows[0].cells.push(ForgedCell { count: 1, ids: 1 << 61, fingerprints: 0 })
   }
 
-  expect Sketch.from_bytes(forged.sent()) fails :damaged
+  expect Sketch.from_bytes(forged.to_bytes()) fails :damaged
 }
 
 // A round has 66 levels. Each one more would cost a search of its node's whole group in a recovery.
@@ -85,18 +70,18 @@ test "a row can fill all of its plan's levels, and no more" {
   rounds = each(1, 2, 255)
   stray = ForgedCell { count: 1, ids: 0, fingerprints: 0 }
   full = ForgedRow { cells: List.filled(66 * rounds, stray) }
-  var forged = Forged { plan: Plan { node_count: 2, seed: 7, rounds }, rows: [full, full] }
-  expect Sketch.from_bytes(forged.sent()).to_bytes() == forged.sent()
+  var forged = ForgedSketch { plan: Plan { node_count: 2, seed: 7, rounds }, rows: [full, full] }
+  expect Sketch.from_bytes(forged.to_bytes()).to_bytes() == forged.to_bytes()
 
   forged.rows[each(0, 1)].cells.push(stray)
-  expect Sketch.from_bytes(forged.sent()) fails :damaged
+  expect Sketch.from_bytes(forged.to_bytes()) fails :damaged
 }
 
 test "a forged edge that doesn't leave its group isn't followed" {
   var forged = forged_sample()
   forged.rows.swap(0, 1)
   forged.rows[2].cells.clear()
-  recovery = Sketch.from_bytes(forged.sent()).recover()
+  recovery = Sketch.from_bytes(forged.to_bytes()).recover()
   expect recovery.forest.is_empty() and not recovery.is_complete()
 }
 
@@ -109,8 +94,8 @@ test "any one sum that isn't zero leaves its node unresolved" {
   }
 
   row = ForgedRow { cells: List.filled(each(0, 1, 20, 65), nothing) + [stray] }
-  forged = Forged { plan: Plan { node_count: 1, seed: 7, rounds: 1 }, rows: [row] }
-  sketch = Sketch.from_bytes(forged.sent())
+  forged = ForgedSketch { plan: Plan { node_count: 1, seed: 7, rounds: 1 }, rows: [row] }
+  sketch = Sketch.from_bytes(forged.to_bytes())
   expect sketch.edge_leaving([0]) == :unresolved
   expect not sketch.recover().is_complete()
 }
@@ -119,6 +104,6 @@ test "a forged edge to an unknown node isn't followed" {
   var forged = forged_sample()
   _ = forged.rows.pop()
   forged.plan.node_count = 2
-  recovery = Sketch.from_bytes(forged.sent()).recover()
+  recovery = Sketch.from_bytes(forged.to_bytes()).recover()
   expect recovery.forest.is_empty() and not recovery.is_complete()
 }
