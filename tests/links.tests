@@ -2,128 +2,12 @@
 // and lose reports, from sites that are sometimes restored from old saves, and as collectors
 // are merged.
 
-import connectivity { Answer, ClashingSites, Collector, Plan, Reporter, SiteName, SiteStatus }
+import connectivity { ClashingSites, Collector, Plan, Reporter }
 import random
-import ./model { edge_counts }
+import ./plain_collector { PlainCollector, PlainReport, expect_agreement }
+import ./senders { Sender }
 import ./sites { status }
 import ./streams { Step, node_count, sketch_of }
-
-data PlainReport { site: Text, number: Int, is_full: Bool, earlier: List<Step>, recent: List<Step> }
-data PlainSite { position: Int = 0, counted: List<Step> = [], waiting: List<PlainReport> = [] }
-data PlainCollector { by_name: Map<Text, PlainSite> = Map(), dropped: List<Text> = [] }
-
-fn are_the_same_updates(a: [Step], b: [Step]) -> Bool {
-  edge_counts(a).filter((_, count) => count != 0) == edge_counts(b).filter((_, count) => count != 0)
-}
-
-fn PlainSite.comes_next(self, sent: PlainReport) -> Bool {
-  sent.number == @position + 1 and are_the_same_updates(sent.earlier, @counted)
-}
-
-fn PlainSite.count(edit self, sent: PlainReport) {
-  @counted = if sent.is_full { sent.earlier + sent.recent } else { @counted + sent.recent }
-  @position = sent.number
-  @waiting.retain(other => other.number > sent.number)
-  if @waiting.first_where(other => @comes_next(other)) is some(next) { @count(next) }
-}
-
-fn PlainCollector.receive(edit self, sent: PlainReport) -> Answer {
-  if @dropped.has(sent.site) { return :refused(:dropped_site) }
-  edit site = @by_name.get_or_insert(sent.site, PlainSite {})
-  if sent.number <= site.position { return :repeat }
-  if not sent.is_full and site.waiting.any(other => other.number == sent.number) { return :repeat }
-  if sent.is_full or site.comes_next(sent) {
-    site.count(sent)
-    return :counted
-  }
-
-  site.waiting.push(sent)
-  :waiting
-}
-
-fn PlainCollector.sites(self) -> List<SiteStatus> {
-  @by_name.keys().sorted().map(name => {
-    site = @by_name[name]
-    status(name, site.position, site.waiting.map(sent => sent.number).sorted())
-  })
-}
-
-fn PlainCollector.drop_site(edit self, name: Str) {
-  @by_name.swap_remove(name)
-  @dropped.push(name)
-}
-
-// The names that a merge would count twice, or both list and bar.
-fn PlainCollector.clashes_with(self, other: PlainCollector) -> List<SiteName> {
-  listed = @sites() + other.sites()
-  dropped = @dropped + other.dropped
-  clashing = listed.filter(
-    site => dropped.has(site.name)
-      or listed.count(it => it.name == site.name and it.position > 0) > 1
-  )
-  Set.of(clashing.map(site => copy site.name)).keys().sorted()
-}
-
-// Returns whether any report was counted that had only waited before.
-fn PlainCollector.merge(edit self, other: PlainCollector) -> Bool {
-  var early = List<PlainReport>()
-  for name, theirs in other.by_name {
-    if @by_name.has(name) and theirs.position == 0 {
-      early.extend(theirs.waiting)
-    } else if @by_name.put(name, theirs) is some(ours) {
-      early.extend(ours.waiting)
-    }
-  }
-
-  @dropped.extend(other.dropped)
-  early.map(sent => @receive(sent)).has(:counted)
-}
-
-fn expect_agreement(collector: Collector, plain: PlainCollector) {
-  expect collector.sites() == plain.sites()
-  counted = plain.by_name.values().flat_map(site => copy site.counted)
-  expect collector.sketch() == sketch_of(collector.plan, counted)
-}
-
-// A reporter, beside a plain record of what it was given.
-data Sender {
-  reporter: Reporter,
-  number: Int = 0,
-  earlier: List<Step> = [],
-  recent: List<Step> = [],
-}
-
-fn Sender.cut(edit self, is_full: Bool, past: Int = 0) -> (List<u8>, PlainReport) {
-  sent = if is_full { @reporter.cut_full_report(past) } else { @reporter.cut_change_report() }
-  if past > @number { @number = past }
-  @number += 1
-  plain = PlainReport {
-    site: @reporter.site,
-    number: @number,
-    is_full,
-    earlier: @earlier,
-    recent: @recent,
-  }
-
-  @earlier.append(replace(edit @recent, []))
-  (sent, plain)
-}
-
-// Drawing from four nodes makes it likely that different streams leave the same counts.
-fn Sender.take_updates(edit self, edit rng: random.Rng) {
-  steps = List.filled_by(rng.below(3), _ => Step {
-    a: rng.below(4),
-    b: rng.below(4),
-    is_removal: rng.chance(0.4),
-  })
-
-  @recent.extend(steps)
-  if rng.chance(0.5) {
-    @reporter.apply_all(steps.map(step => step.update()))
-  } else {
-    for step in steps { @reporter.apply(step.update()) }
-  }
-}
 
 test "a collector agrees with a plain one, whatever the links and the sites do" (seed: u64) {
   plan = Plan { node_count, seed, rounds: 2 }
@@ -236,7 +120,7 @@ test "collectors agree with plain ones, as regions are handed over with reports 
   }
 }
 
-// This is the trouble that the ticket measured, and it doesn't use the plain collector.
+// This doesn't use the plain collector, so a mistake in both collectors wouldn't get past it.
 test "four sites' reports, shuffled and partly repeated, give the sketch of all their updates" (
   seed: u64,
 ) {

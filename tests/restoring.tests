@@ -2,8 +2,9 @@
 
 import connectivity { Collector, OutOfNumbers, Plan, Reporter }
 import random
+import ./senders { Sender, random_step }
 import ./sites { deliver, pieces, report, six_nodes, status }
-import ./streams { Step, node_count, sketch_of }
+import ./streams { node_count, sketch_of }
 
 test "a report that was waiting before a restore isn't counted after it" {
   var reporter = Reporter(six_nodes(), "a"), collector = Collector(six_nodes())
@@ -102,38 +103,31 @@ test "a full report can take the largest number, but can't go past it" {
   expect reporter.cut_full_report(past: 1000) fails OutOfNumbers {}
 }
 
-// A reporter, beside a plain list of the updates that it holds.
-data Life { reporter: Reporter, steps: List<Step> = [] }
-
-// Many reports are empty, so that those from different lives often follow the same updates.
-fn Life.next_report(edit self, edit rng: random.Rng) -> List<u8> {
-  if rng.chance(0.5) {
-    step = Step { a: rng.below(4), b: rng.below(4), is_removal: rng.chance(0.3) }
-    @reporter.apply(step.update())
-    @steps.push(step)
-  }
-
-  if rng.chance(0.2) { @reporter.cut_full_report() } else { @reporter.cut_change_report() }
+// Many reports are empty, so that those from before and after a restore often follow the same
+// updates.
+fn next_report(edit sender: Sender, edit rng: random.Rng) -> List<u8> {
+  if rng.chance(0.5) { sender.apply(random_step(edit rng, removal_chance: 0.3)) }
+  sender.cut(is_full: rng.chance(0.2)).0
 }
 
 test "a collector ends up with just what a site holds, however often it's restored" (seed: u64) {
   plan = Plan { node_count, seed, rounds: 2 }
   var rng = random.new(seed), collector = Collector(plan)
-  var life = Life { reporter: Reporter(plan, "a") }, highest_used = 0
-  var saves = [copy life].list(), earlier = List<List<u8>>()
+  var sender = Sender { reporter: Reporter(plan, "a") }, highest_used = 0
+  var saves = [copy sender].list(), earlier = List<List<u8>>()
   for _ in 0..5 {
     // Some of the reports that it cuts before it's restored arrive, and the rest are delayed.
     for _ in 0..rng.below(8) {
-      sent = life.next_report(edit rng)
+      sent = next_report(edit sender, edit rng)
       if rng.chance(0.5) { _ = collector.receive(sent) }
       earlier.push(sent)
-      if rng.chance(0.2) { saves.push(life) }
+      if rng.chance(0.2) { saves.push(sender) }
     }
 
-    highest_used = max(highest_used, life.reporter.last_number)
-    life = saves[rng.below(saves.size)]
-    first = life.reporter.cut_full_report(past: highest_used)
-    var later = List.filled_by(rng.below(4), _ => life.next_report(edit rng))
+    highest_used = max(highest_used, sender.reporter.last_number)
+    sender = saves[rng.below(saves.size)]
+    (first, _) = sender.cut(is_full: true, past: highest_used)
+    var later = List.filled_by(rng.below(4), _ => next_report(edit sender, edit rng))
     rng.shuffle(edit later)
     expect collector.receive(first) == :counted
     for sent in later {
@@ -143,8 +137,8 @@ test "a collector ends up with just what a site holds, however often it's restor
       _ = collector.receive(sent)
     }
 
-    expect collector.sites() == [status("a", life.reporter.last_number)]
-    expect collector.sketch() == sketch_of(plan, life.steps)
+    expect collector.sites() == [status("a", sender.reporter.last_number)]
+    expect collector.sketch() == sketch_of(plan, sender.earlier)
     earlier.push(first)
     earlier.append(later)
   }
