@@ -157,9 +157,13 @@ fn rival_reports(edit rng: random.Rng, plan: Plan) -> List<List<u8>> {
 }
 
 // A collector, and the reports that it has been given and didn't take for repeats.
-data Region { collector: Collector, kept: List<List<u8>> = [] }
+data Recipient { collector: Collector, kept: List<List<u8>> = [] }
 
-fn Region.position(self) -> Int { @collector.sites().first()?.position else 0 }
+fn Recipient.receive(edit self, sent: [u8]) {
+  if @collector.receive(sent) != :repeat { @kept.push(sent) }
+}
+
+fn Recipient.position(self) -> Int { @collector.sites().first()?.position else 0 }
 
 test "a merge is as if the early reports had arrived just after it, in any order" (seed: u64) {
   plan = Plan { node_count: 3, seed, rounds: 2 }
@@ -167,10 +171,10 @@ test "a merge is as if the early reports had arrived just after it, in any order
   for _ in 0..20 {
     var reports = rival_reports(edit rng, plan)
     rng.shuffle(edit reports)
-    var north = Region { collector: Collector(plan) }, south = copy north
+    var north = Recipient { collector: Collector(plan) }, south = copy north
     for sent in reports {
-      if rng.chance(0.4) and north.collector.receive(sent) != :repeat { north.kept.push(sent) }
-      if rng.chance(0.4) and south.collector.receive(sent) != :repeat { south.kept.push(sent) }
+      if rng.chance(0.4) { north.receive(sent) }
+      if rng.chance(0.4) { south.receive(sent) }
     }
 
     var merged = copy north.collector

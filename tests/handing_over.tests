@@ -1,12 +1,7 @@
 // Merges one collector into another.
 
 import connectivity { ClashingSites, Collector, Mismatch, Plan, Reporter, SiteName, Sketch, Update }
-import ./sites { deliver, pieces, report, six_nodes, status, three_reports }
-
-fn first_report(plan: Plan, name: Str, update: Update) -> List<u8> {
-  var reporter = Reporter(plan, name)
-  report(edit reporter, [update])
-}
+import ./sites { deliver, first_report, pieces, six_nodes, status, three_reports }
 
 // Returns a collector that has counted one update from each of some sites.
 fn having_counted(updates: [(Str, Update)], plan: Plan = six_nodes()) -> Collector {

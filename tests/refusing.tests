@@ -3,7 +3,7 @@ import ./forging {
   ForgedCell, ForgedChange, ForgedCollector, ForgedReport, ForgedReporter, ForgedRow, ForgedSums,
   unsealed, with_each_byte_as,
 }
-import ./sites { deliver, report, six_nodes, status, three_reports }
+import ./sites { deliver, first_report, report, six_nodes, status, three_reports }
 
 // Site "a" is at position 1 with 3 waiting, and "gone" was dropped.
 fn busy_collector(plan: Plan) -> Collector {
@@ -11,11 +11,6 @@ fn busy_collector(plan: Plan) -> Collector {
   _ = deliver(edit collector, three_reports(edit reporter), [1, 3])
   collector.drop_site("gone")
   collector
-}
-
-fn first_report(plan: Plan, name: Str) -> List<u8> {
-  var reporter = Reporter(plan, name)
-  report(edit reporter, [:add(4, 5)])
 }
 
 fn expect_refused(plan: Plan, input: [u8], reason: Refusal) {

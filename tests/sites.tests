@@ -10,7 +10,13 @@ pub fn report(edit reporter: Reporter, updates: [Update]) -> List<u8> {
   reporter.cut_change_report()
 }
 
-// Returns reports 1 to 3 of the ticket's first case.
+// Returns report 1 of a new site that has been given one update.
+pub fn first_report(plan: Plan, name: Str, update: Update = :add(4, 5)) -> List<u8> {
+  var reporter = Reporter(plan, name)
+  report(edit reporter, [update])
+}
+
+// Returns three change reports, which together leave the edges 0-1 and 3-4.
 pub fn three_reports(edit reporter: Reporter) -> List<List<u8>> {
   first = report(edit reporter, [:add(0, 1), :add(1, 2)])
   second = report(edit reporter, [:remove(1, 2)])
