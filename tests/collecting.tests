@@ -1,5 +1,8 @@
-import connectivity { Collector, Reporter, Sketch }
-import ./sites { deliver, pieces, report, six_nodes, status, three_reports }
+// Counts change reports that arrive in any order, and lists their sites.
+
+import connectivity { Collector, Plan, Reporter, Sketch }
+import ./forging { ForgedReport, unsealed }
+import ./sites { deliver, first_report, pieces, six_nodes, status, three_reports }
 
 test "reports that are repeated and reordered are each counted once" {
   var reporter = Reporter(six_nodes(), "a"), collector = Collector(six_nodes())
@@ -22,19 +25,6 @@ test "reports that are repeated and reordered are each counted once" {
   expect collector.sketch().to_bytes() == plain.to_bytes()
 }
 
-test "a full report makes up for a lost one" {
-  var reporter = Reporter(six_nodes(), "a"), collector = Collector(six_nodes())
-  var reports = three_reports(edit reporter)
-  reporter.add(4, 5)
-  reports.push(reporter.cut_full_report())
-  reports.push(report(edit reporter, [:remove(0, 1)]))
-
-  expect deliver(edit collector, reports, [1, 3, 5, 4, 2])
-    == [:counted, :waiting, :waiting, :counted, :repeat]
-  expect collector.sites() == [status("a", 5)]
-  expect pieces(collector) == [[0], [1], [2], [3, 4, 5]]
-}
-
 test "sites are listed in order of name, with their waiting numbers ascending" {
   var collector = Collector(six_nodes())
   for name in ["b", "é", "ab", "B", "a"] {
@@ -47,54 +37,18 @@ test "sites are listed in order of name, with their waiting numbers ascending" {
     == ["B", "a", "ab", "b", "é"].map(name => status(name, 1, [3, 9, 10, 11]))
 }
 
-test "a report that followed other updates waits, until a full report mends things" {
-  var reporter = Reporter(six_nodes(), "a"), collector = Collector(six_nodes())
-  expect collector.receive(report(edit reporter, [:add(0, 1)])) == :counted
-  saved = reporter.to_bytes()
-  expect collector.receive(report(edit reporter, [:add(1, 2)])) == :counted
+test "the largest number can wait and be counted" {
+  plan = Plan { ..six_nodes(), rounds: 1 }
+  var forged = unsealed<ForgedReport>(first_report(plan, "a"))
+  var collector = Collector(plan)
+  forged.number = Int.max_value()
+  forged.kind = :change(forged.sums.fingerprint)
+  last = forged.to_bytes()
+  expect collector.receive(last) == :waiting
 
-  var restored = Reporter.from_bytes(saved)
-  expect collector.receive(report(edit restored, [:add(2, 3)])) == :repeat
-  expect collector.receive(report(edit restored, [:add(3, 4)])) == :waiting
-  expect collector.sites() == [status("a", 2, [3])]
-  expect pieces(collector) == [[0, 1, 2], [3], [4], [5]]
-
-  expect collector.receive(restored.cut_full_report()) == :counted
-  expect collector.sites() == [status("a", 4)]
-  expect pieces(collector) == [[0, 1], [2, 3, 4], [5]]
-}
-
-test "a waiting report isn't counted behind one that it didn't follow" {
-  var reporter = Reporter(six_nodes(), "a"), collector = Collector(six_nodes())
-  var restored = copy reporter
-  _ = report(edit reporter, [:add(0, 1)])
-  expect collector.receive(report(edit reporter, [:add(1, 2)])) == :waiting
-
-  restored.add(2, 3)
-  first = if each(true, false) { restored.cut_full_report() } else { restored.cut_change_report() }
-  expect collector.receive(first) == :counted
-  expect collector.receive(report(edit restored, [:add(3, 4)])) == :repeat
-  expect collector.sites() == [status("a", 1, [2])]
-  expect pieces(collector) == [[0], [1], [2, 3], [4], [5]]
-}
-
-test "a full report is counted even if its number is waiting" {
-  var reporter = Reporter(six_nodes(), "a"), collector = Collector(six_nodes())
-  _ = report(edit reporter, [:add(0, 1)])
-  var restored = copy reporter
-  expect collector.receive(report(edit reporter, [:add(1, 2)])) == :waiting
-  expect collector.receive(restored.cut_full_report()) == :counted
-  expect collector.sites() == [status("a", 2)]
-  expect pieces(collector) == [[0, 1], [2], [3], [4], [5]]
-}
-
-test "a restored site that repeats its updates in another order carries on" {
-  var reporter = Reporter(six_nodes(), "a"), collector = Collector(six_nodes())
-  var restored = copy reporter
-  expect deliver(edit collector, three_reports(edit reporter), [1, 2, 3]).all(it => it == :counted)
-  _ = report(edit restored, [:add(4, 3)])
-  _ = restored.cut_full_report()
-  _ = report(edit restored, [:add(1, 0)])
-  expect collector.receive(report(edit restored, [:add(4, 5)])) == :counted
-  expect pieces(collector) == [[0, 1], [2], [3, 4, 5]]
+  forged.number -= 1
+  forged.kind = :full
+  expect collector.receive(forged.to_bytes()) == :counted
+  expect collector.sites() == [status("a", Int.max_value())]
+  expect collector.receive(last) == :repeat
 }

@@ -1,3 +1,5 @@
+// Gives collectors and reporters bytes that are damaged, forged or meant for another plan.
+
 import connectivity { Collector, Plan, Refusal, Reporter, Sketch }
 import ./forging {
   ForgedCell, ForgedChange, ForgedCollector, ForgedReport, ForgedReporter, ForgedRow, ForgedSums,
@@ -107,21 +109,6 @@ test "a good checksum doesn't let in a collector that breaks the rules" {
   }
 
   expect Collector.from_bytes(forged.to_bytes()) fails :damaged
-}
-
-test "the largest number can wait and be counted" {
-  var forged = unsealed<ForgedReport>(first_report(one_round, "a"))
-  var collector = Collector(one_round)
-  forged.number = Int.max_value()
-  forged.kind = :change(forged.sums.fingerprint)
-  last = forged.to_bytes()
-  expect collector.receive(last) == :waiting
-
-  forged.number -= 1
-  forged.kind = :full
-  expect collector.receive(forged.to_bytes()) == :counted
-  expect collector.sites() == [status("a", Int.max_value())]
-  expect collector.receive(last) == :repeat
 }
 
 // A whole sketch of this plan would take tens of gigabytes.

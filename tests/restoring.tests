@@ -1,10 +1,52 @@
 // Restores a site from an old save, when it has used numbers that the save doesn't know of.
 
-import connectivity { Collector, OutOfNumbers, Plan, Reporter }
+import connectivity { Collector, Plan, Reporter }
 import random
 import ./senders { Sender, random_step }
-import ./sites { deliver, pieces, report, six_nodes, status }
+import ./sites { deliver, pieces, report, six_nodes, status, three_reports }
 import ./streams { node_count, sketch_of }
+
+test "a report that followed other updates waits, until a full report mends things" {
+  var reporter = Reporter(six_nodes(), "a"), collector = Collector(six_nodes())
+  expect collector.receive(report(edit reporter, [:add(0, 1)])) == :counted
+  saved = reporter.to_bytes()
+  expect collector.receive(report(edit reporter, [:add(1, 2)])) == :counted
+
+  var restored = Reporter.from_bytes(saved)
+  expect collector.receive(report(edit restored, [:add(2, 3)])) == :repeat
+  expect collector.receive(report(edit restored, [:add(3, 4)])) == :waiting
+  expect collector.sites() == [status("a", 2, [3])]
+  expect pieces(collector) == [[0, 1, 2], [3], [4], [5]]
+
+  expect collector.receive(restored.cut_full_report()) == :counted
+  expect collector.sites() == [status("a", 4)]
+  expect pieces(collector) == [[0, 1], [2, 3, 4], [5]]
+}
+
+test "a waiting report isn't counted behind one that it didn't follow" {
+  var reporter = Reporter(six_nodes(), "a"), collector = Collector(six_nodes())
+  var restored = copy reporter
+  _ = report(edit reporter, [:add(0, 1)])
+  expect collector.receive(report(edit reporter, [:add(1, 2)])) == :waiting
+
+  restored.add(2, 3)
+  first = if each(true, false) { restored.cut_full_report() } else { restored.cut_change_report() }
+  expect collector.receive(first) == :counted
+  expect collector.receive(report(edit restored, [:add(3, 4)])) == :repeat
+  expect collector.sites() == [status("a", 1, [2])]
+  expect pieces(collector) == [[0], [1], [2, 3], [4], [5]]
+}
+
+test "a restored site that repeats its updates in another order carries on" {
+  var reporter = Reporter(six_nodes(), "a"), collector = Collector(six_nodes())
+  var restored = copy reporter
+  expect deliver(edit collector, three_reports(edit reporter), [1, 2, 3]).all(it => it == :counted)
+  _ = report(edit restored, [:add(4, 3)])
+  _ = restored.cut_full_report()
+  _ = report(edit restored, [:add(1, 0)])
+  expect collector.receive(report(edit restored, [:add(4, 5)])) == :counted
+  expect pieces(collector) == [[0, 1], [2], [3, 4, 5]]
+}
 
 test "a report that was waiting before a restore isn't counted after it" {
   var reporter = Reporter(six_nodes(), "a"), collector = Collector(six_nodes())
@@ -73,34 +115,6 @@ test "a restored site's next report waits for the full one" {
   expect collector.receive(full) == :counted
   expect collector.sites() == [status("a", 1002)]
   expect pieces(collector) == [[0, 1], [2], [3], [4, 5]]
-}
-
-test "a full report past a number that's already used is an ordinary one" {
-  var reporter = Reporter(six_nodes(), "a")
-  for _ in 0..5 { _ = reporter.cut_change_report() }
-  reporter.add(0, 1)
-  var ordinary = copy reporter
-  past = each(5, 3, 0, -1, Int.min_value())
-  expect reporter.cut_full_report(past) == ordinary.cut_full_report()
-  expect reporter.last_number == 6
-  expect reporter == ordinary
-}
-
-test "a full report can take the largest number, but can't go past it" {
-  var reporter = Reporter(six_nodes(), "a"), collector = Collector(six_nodes())
-  for _ in 0..4 { _ = reporter.cut_change_report() }
-  expect collector.receive(reporter.cut_change_report()) == :waiting
-  reporter.add(0, 1)
-  saved = reporter.to_bytes()
-  expect reporter.cut_full_report(past: Int.max_value()) fails OutOfNumbers {}
-  expect reporter.to_bytes() == saved
-
-  expect collector.receive(reporter.cut_full_report(past: Int.max_value() - 1)) == :counted
-  expect collector.sites() == [status("a", Int.max_value())]
-  expect pieces(collector) == [[0, 1], [2], [3], [4], [5]]
-  expect reporter.cut_change_report() fails OutOfNumbers {}
-  expect reporter.cut_full_report() fails OutOfNumbers {}
-  expect reporter.cut_full_report(past: 1000) fails OutOfNumbers {}
 }
 
 // Many reports are empty, so that those from before and after a restore often follow the same

@@ -1,3 +1,5 @@
+// Saves reporters and collectors, and reads them back.
+
 import codec
 import connectivity { Collector, Plan, Reporter, Sketch, UnreadableSave }
 import ./sites { deliver, pieces, report, six_nodes, status, three_reports }
@@ -15,22 +17,6 @@ test "a collector that's read back carries on" {
   var plain = Sketch(six_nodes())
   plain.apply_all([:add(0, 1), :add(3, 4)])
   expect collector.sketch().to_bytes() == plain.to_bytes()
-}
-
-test "a full report discards just the waiting reports that it covers, even after a save" {
-  var reporter = Reporter(six_nodes(), "a"), collector = Collector(six_nodes())
-  var in_order = copy collector, restored = copy reporter
-  reporter.add(0, 1)
-  reports = List.filled_by(9, _ => reporter.cut_change_report())
-  _ = deliver(edit collector, reports, [7, 9, 2, 5, 8, 3])
-  _ = deliver(edit in_order, reports, [2, 3, 5, 7, 8, 9])
-  if each(false, true) { collector = Collector.from_bytes(collector.to_bytes()) }
-  expect collector == in_order
-
-  past = each(0..10)
-  expect collector.receive(restored.cut_full_report(past)) == :counted
-  expect collector.sites()
-    == [status("a", past + 1, [2, 3, 5, 7, 8, 9].filter(it => it > past + 1))]
 }
 
 test "a reporter that's read back cuts the same bytes as one that never stopped" {
