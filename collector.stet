@@ -1,10 +1,11 @@
 // Keeps a running picture of a graph from sites' reports, which may be repeated, reordered or lost.
 
 import bytes { Bytes }
+import ./answer { Answer }
 import ./connectivity { Mismatch, Sketch, Update, check_same_plan }
 import ./envelope { UnreadableSave }
 import ./field { prime }
-import ./history as histories { Checkpoint, History }
+import ./history as histories { Checkpoint, History, SitePast }
 import ./plan { Plan }
 import ./report { Position, Report, ReportNumber, SiteName }
 import ./site { Site }
@@ -12,22 +13,6 @@ import ./sums { Slot }
 
 // The digit has to change whenever a sketch's does.
 const format_tag = "CSC1"
-
-// What became of a report. One that's a repeat or is refused changes nothing.
-pub type Answer = counted | waiting | repeat | refused(Refusal)
-
-pub type Refusal = damaged | not_a_report | other_plan | dropped_site
-
-pub Refusal is Shown {
-  fn text(self) -> Text {
-    match self {
-      :damaged => "the report is damaged or cut short"
-      :not_a_report => "this isn't a report that this version can read"
-      :other_plan => "the report has another plan"
-      :dropped_site => "the report is from a site that was dropped"
-    }
-  }
-}
 
 // The number of a site's last counted report, and those that are waiting, in ascending order.
 pub data SiteStatus { name: SiteName, position: Position, waiting: List<ReportNumber> }
@@ -226,14 +211,13 @@ fn Collector.merge_site(edit self, name: SiteName, theirs: Site) {
   }
 
   claim every history: History {
-    if (old self).is_true(history) and theirs.is_true(history, @plan, name) { @is_true(history) }
+    if (old self).is_true(history)
+        and theirs.is_true(SitePast { history, plan: @plan, site: name }) {
+      @is_true(history)
+    }
   }
 
-  if edit @by_name.get(name) is some(known) {
-    known.merge(theirs, @plan, name)
-  } else {
-    @by_name[name] = theirs
-  }
+  if edit @by_name.get(name) is some(known) { known.merge(theirs) } else { @by_name[name] = theirs }
 }
 
 // This only goes through `other`'s names, so the sites that a merge leaves alone cost nothing.
@@ -368,7 +352,7 @@ internal spec fn Collector.has_counted_no_more_than(
 
 // Whether what's counted for each site is exactly its updates up to its position.
 internal spec fn Collector.is_true(self, history: History) -> Bool {
-  every name, known in @by_name { known.is_true(history, @plan, name) }
+  every name, known in @by_name { known.is_true(SitePast { history, plan: @plan, site: name }) }
 }
 
 // Each listed site's updates up to its position, one site after another.
@@ -385,7 +369,9 @@ spec fn updates_of(entries: [MapEntry<SiteName, Site>], history: History) -> [Up
 }
 
 proof fn sites_add_up(entries: [MapEntry<SiteName, Site>], history: History, plan: Plan) {
-  claim if every entry in entries { entry.value.is_true(history, plan, entry.key) } {
+  claim if every entry in entries {
+    entry.value.is_true(SitePast { history, plan, site: entry.key })
+  } {
     every slot: Slot {
       entries.sum(entry => entry.value.counted.sum_at(slot)) % prime
         == sums.total(updates_of(entries, history), plan, slot) % prime

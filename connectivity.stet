@@ -7,6 +7,7 @@ pub module
 must only panic explicitly
 
 import bytes { Bytes }
+import ./answer
 import ./batch { Batch }
 import ./cell
 import ./collector
@@ -39,8 +40,8 @@ pub type Reporter = reporter.Reporter
 pub type EmptySiteName = reporter.EmptySiteName
 pub type OutOfNumbers = reporter.OutOfNumbers
 pub type Collector = collector.Collector
-pub type Answer = collector.Answer
-pub type Refusal = collector.Refusal
+pub type Answer = answer.Answer
+pub type Refusal = answer.Refusal
 pub type SiteStatus = collector.SiteStatus
 pub type ClashingSites = collector.ClashingSites
 pub type UnreadableSave = envelope.UnreadableSave

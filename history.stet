@@ -27,39 +27,35 @@ pub spec fn is_sketch_of(held: SparseSketch, stream: [Update], plan: Plan) -> Bo
   every slot: Slot { held.sum_at(slot) == total(stream, plan, slot) % prime }
 }
 
-// Whether `held` is exactly the sums of a site's updates up to the report with this number.
-pub spec fn is_up_to(
-  history: History,
-  plan: Plan,
-  site: Text,
-  number: Position,
-  held: SparseSketch,
-) -> Bool {
-  at = Checkpoint { site, number, fingerprint: held.fingerprint }
-  has(history, at) and is_sketch_of(held, updates_at(history, at), plan)
+// A history, as it bears on one site with one plan.
+pub data SitePast { history: History, plan: Plan, site: Text }
+
+// Whether `held` is exactly the sums of the site's updates up to the report with this number.
+pub spec fn SitePast.is_up_to(self, number: Position, held: SparseSketch) -> Bool {
+  at = Checkpoint { site: @site, number, fingerprint: held.fingerprint }
+  has(@history, at) and is_sketch_of(held, updates_at(@history, at), @plan)
 }
 
-// Whether `held` is exactly what a site's updates added between the last report and this one.
-pub spec fn is_change(
-  history: History,
-  plan: Plan,
-  site: Text,
+// Whether `held` is exactly what the site's updates added between the last report and this one.
+pub spec fn SitePast.is_change(
+  self,
   number: ReportNumber,
   follows: Residue,
   held: SparseSketch,
 ) -> Bool {
-  before = Checkpoint { site, number: number - 1, fingerprint: follows }
-  after = Checkpoint { site, number, fingerprint: (follows + held.fingerprint) % prime }
-  has(history, after) and every slot: Slot {
-    (total(updates_at(history, before), plan, slot) + held.sum_at(slot)) % prime
-      == total(updates_at(history, after), plan, slot) % prime
+  before = Checkpoint { site: @site, number: number - 1, fingerprint: follows }
+  after = Checkpoint { site: @site, number, fingerprint: (follows + held.fingerprint) % prime }
+  has(@history, after) and every slot: Slot {
+    (total(updates_at(@history, before), @plan, slot) + held.sum_at(slot)) % prime
+      == total(updates_at(@history, after), @plan, slot) % prime
   }
 }
 
 // Whether a report says what its site was really given.
 pub spec fn is_true(history: History, sent: Report) -> Bool {
+  past = SitePast { history, plan: sent.plan, site: sent.site }
   match sent.kind {
-    :full => is_up_to(history, sent.plan, sent.site, sent.number, sent.sums)
-    :change(follows) => is_change(history, sent.plan, sent.site, sent.number, follows, sent.sums)
+    :full => past.is_up_to(sent.number, sent.sums)
+    :change(follows) => past.is_change(sent.number, follows, sent.sums)
   }
 }

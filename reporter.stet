@@ -5,7 +5,7 @@ import ./connectivity { Update }
 import ./edge { UnknownNode }
 import ./envelope { UnreadableSave }
 import ./field { prime }
-import ./history as histories { History }
+import ./history as histories { History, SitePast }
 import ./plan { Plan }
 import ./report { Position, Report, SiteName }
 import ./sparse { SparseSketch }
@@ -157,7 +157,7 @@ spec fn Reporter.holds(self, earlier: [Update], recent: [Update]) -> Bool {
 
 // Whether a history has what's been reported, at the last report's checkpoint.
 spec fn Reporter.is_in(self, history: History) -> Bool {
-  histories.is_up_to(history, @plan, @site, @last_number, @reported)
+  SitePast { history, plan: @plan, site: @site }.is_up_to(@last_number, @reported)
 }
 
 spec fn Reporter.has_taken(self, before: Reporter, updates: [Update]) -> Bool {

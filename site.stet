@@ -1,11 +1,11 @@
 // What a collector keeps for one site, and the rules for when its reports are counted.
 
 import bytes { Bytes }
+import ./answer { Answer }
 import ./backlog { Backlog, Change }
-import ./collector { Answer }
-import ./history as histories { History }
+import ./history as histories { History, SitePast }
 import ./plan { Plan }
-import ./report { Position, Report, ReportNumber, SiteName }
+import ./report { Position, Report, ReportNumber }
 import ./sparse { SparseSketch }
 
 pub type Site {
@@ -44,70 +44,113 @@ pub fn Site.receive(edit self, take arrived: Report) -> Answer {
   claim @has_received(old self, sent)
   claim if (old self).fits(sent.plan) and sent.sums.fits(sent.plan) { @fits(sent.plan) }
   claim every history: History {
-    if (old self).is_true(history, sent.plan, sent.site) and histories.is_true(history, sent) {
-      @is_true(history, sent.plan, sent.site)
-    }
+    past = SitePast { history, plan: sent.plan, site: sent.site }
+    if (old self).is_true(past) and histories.is_true(history, sent) { @is_true(past) }
   }
-
-  number = arrived.number
-  if number <= @position { return :repeat }
 
   match arrived.kind {
-    :full => {
-      @counted = take arrived.sums
-      @position = number
-      @waiting.discard_up_to(number)
-    }
-    :change(follows) => {
-      if @waiting.by_number.has(number) { return :repeat }
-      if number - 1 != @position or follows != @counted.fingerprint {
-        @waiting.add(number, Change { follows, sums: take arrived.sums })
-        return :waiting
-      }
-
-      @counted.merge(arrived.sums)
-      @position = number
-    }
+    :full => @receive_full(arrived.number, take arrived.sums)
+    :change(follows) => @receive_change(arrived.number, Change { follows, sums: take arrived.sums })
   }
+}
 
-  while @position.checked_add(1) is some(next)
-      and @waiting.by_number.get(next) is some(change)
-      and change.follows == @counted.fingerprint {
-    invariant every history: History {
-      if (old self).is_true(history, sent.plan, sent.site) and histories.is_true(history, sent) {
-        @is_true(history, sent.plan, sent.site)
-      }
-    }
-
-    @counted.merge(change.sums)
-    @position = next
-    @waiting.discard_up_to(next)
-  }
-
+fn Site.receive_full(edit self, number: ReportNumber, take sums: SparseSketch) -> Answer {
+  if number <= @position { return :repeat }
+  @counted = sums
+  @position = number
+  @waiting.discard_up_to(number)
+  count_waiting(edit @position, edit @counted, edit @waiting)
   :counted
+}
+
+fn Site.receive_change(edit self, number: ReportNumber, take change: Change) -> Answer {
+  if number <= @position or @waiting.by_number.has(number) { return :repeat }
+
+  // Every report could go through the backlog. But most come next, and skipping it is faster.
+  if count_if_next(edit @position, edit @counted, number, change) {
+    count_waiting(edit @position, edit @counted, edit @waiting)
+    :counted
+  } else {
+    @waiting.add(number, change)
+    :waiting
+  }
+}
+
+// Counts a change report if it has the next number and followed the updates that were counted, and
+// returns whether it did. This and `count_waiting` take a Site's fields, since its claims don't
+// hold again until both have run.
+fn count_if_next(
+  edit position: Position,
+  edit counted: SparseSketch,
+  number: ReportNumber,
+  change: Change,
+) -> Bool {
+  if number - 1 != position or change.follows != counted.fingerprint { return false }
+  counted.merge(change.sums)
+  position = number
+  true
+}
+
+// Counts waiting reports for as long as one comes next.
+fn count_waiting(edit position: Position, edit counted: SparseSketch, edit waiting: Backlog) {
+  proved require every number, _ in waiting.by_number { number > position }
+  claim position > old position or (position == old position and identical(counted, old counted))
+  claim every number: ReportNumber {
+    if number <= position {
+      not waiting.by_number.has(number)
+    } else {
+      identical(waiting.by_number.get(number), (old waiting).by_number.get(number))
+    }
+  }
+
+  claim every number, change in waiting.by_number {
+    not (number - 1 == position and change.follows == counted.fingerprint)
+  }
+
+  claim every plan: Plan {
+    if (old counted).fits(plan) and (old waiting).fits(plan) { counted.fits(plan) }
+  }
+
+  claim every past: SitePast {
+    if is_true(past, old position, old counted, old waiting) {
+      is_true(past, position, counted, waiting)
+    }
+  }
+
+  while position.checked_add(1) is some(next) and waiting.by_number.get(next) is some(change) {
+    invariant every past: SitePast {
+      if is_true(past, old position, old counted, old waiting) {
+        is_true(past, position, counted, waiting)
+      }
+    }
+
+    if not count_if_next(edit position, edit counted, next, change) { return }
+    waiting.discard_up_to(next)
+  }
 }
 
 // Adds what another collector has for this site, when one of the two has counted nothing. That
 // one's reports arrive now, and if neither has counted any, they're `other`'s.
-pub fn Site.merge(edit self, other: Site, plan: Plan, name: SiteName) {
+pub fn Site.merge(edit self, other: Site) {
   proved require @position == 0 or other.position == 0
   claim @is_merge_of(old self, other)
-  claim if (old self).fits(plan) and other.fits(plan) { @fits(plan) }
-  claim every history: History {
-    if (old self).is_true(history, plan, name) and other.is_true(history, plan, name) {
-      @is_true(history, plan, name)
-    }
+  claim every plan: Plan {
+    if (old self).fits(plan) and other.fits(plan) { @fits(plan) }
+  }
+
+  claim every past: SitePast {
+    if (old self).is_true(past) and other.is_true(past) { @is_true(past) }
   }
 
   if other.position == 0 {
-    @receive_waiting(other, plan, name)
+    @receive_waiting(other)
   } else {
     early = replace(edit self, other)
-    @receive_waiting(early, plan, name)
+    @receive_waiting(early)
   }
 }
 
-fn Site.receive_waiting(edit self, early: Site, plan: Plan, name: SiteName) {
+fn Site.receive_waiting(edit self, early: Site) {
   claim @position >= old @position
   claim @position > old @position or identical(@counted, old @counted)
   claim every number: ReportNumber {
@@ -115,11 +158,12 @@ fn Site.receive_waiting(edit self, early: Site, plan: Plan, name: SiteName) {
       == (number > @position and ((old self).is_waiting(number) or early.is_waiting(number)))
   }
 
-  claim if (old self).fits(plan) and early.fits(plan) { @fits(plan) }
-  claim every history: History {
-    if (old self).is_true(history, plan, name) and early.is_true(history, plan, name) {
-      @is_true(history, plan, name)
-    }
+  claim every plan: Plan {
+    if (old self).fits(plan) and early.fits(plan) { @fits(plan) }
+  }
+
+  claim every past: SitePast {
+    if (old self).is_true(past) and early.is_true(past) { @is_true(past) }
   }
 
   for number, change in early.waiting.by_number {
@@ -128,13 +172,7 @@ fn Site.receive_waiting(edit self, early: Site, plan: Plan, name: SiteName) {
       @is_waiting(other) == (other > @position and ((old self).is_waiting(other) or has_arrived))
     }
 
-    _ = @receive(Report {
-      plan,
-      site: name,
-      number,
-      kind: :change(change.follows),
-      sums: change.sums,
-    })
+    _ = @receive_change(number, change)
   }
 }
 
@@ -176,9 +214,17 @@ pub spec fn Site.is_merge_of(self, ours: Site, theirs: Site) -> Bool {
 }
 
 // Whether what's counted is exactly the site's updates up to its position, and what waits is true.
-pub spec fn Site.is_true(self, history: History, plan: Plan, name: Text) -> Bool {
-  histories.is_up_to(history, plan, name, @position, @counted)
-    and every number, change in @waiting.by_number {
-      histories.is_change(history, plan, name, number, change.follows, change.sums)
-    }
+pub spec fn Site.is_true(self, past: SitePast) -> Bool {
+  is_true(past, @position, @counted, @waiting)
+}
+
+spec fn is_true(
+  past: SitePast,
+  position: Position,
+  counted: SparseSketch,
+  waiting: Backlog,
+) -> Bool {
+  past.is_up_to(position, counted) and every number, change in waiting.by_number {
+    past.is_change(number, change.follows, change.sums)
+  }
 }
