@@ -3,12 +3,12 @@
 // One update writes to dozens of cells in two rows, and in a large sketch most of those miss the
 // cache. Sorting a batch by node fetches each row once, and gives each core rows of its own.
 
-import ./connectivity { Update }
-import ./edge { Edge, Node, UnknownNode, checked_node }
+import ./edge { Edge, Node, UnknownNode }
 import ./field { prime }
 import ./plan { Plan, max_nodes }
 import ./row { Row }
 import ./sums { Slot, sparse_sum_at, sum_at }
+import ./update { Effect, Update }
 
 // This is enough to keep the cores busy when some nodes have far more updates than others.
 const part_count = 256
@@ -33,9 +33,8 @@ pub fn Batch.new(updates: [Update], plan: Plan) -> Batch fails UnknownNode {
       pending.total(plan, slot) == sums.total(updates[..at], plan, slot)
     }
 
-    (a, b) = update.ends()
-    changed = Edge.between(checked_node(a, plan), checked_node(b, plan)) else continue
-    pending.push(changed, update is :add(_, _))
+    changed = update.edge(plan) else continue
+    pending.push(changed, update.is_addition())
   }
 
   pending
@@ -245,9 +244,8 @@ fn HalfUpdate.apply_to(self, edit row: Row, plan: Plan) {
   }
 
   changed = Edge { low: min(@node, @other), high: max(@node, @other) }
-  added = changed.cell(plan.seed)
-  change = if @is_addition == (@node < @other) { added } else { added.negated() }
-  row.add(change, changed.placement(plan.seed), plan.rounds)
+  effect = Effect(changed, @is_addition, plan.seed)
+  row.add(effect.sums_for(@node), changed.placement(plan.seed), plan.rounds)
 }
 
 pub spec fn Batch.fits(self, plan: Plan) -> Bool {

@@ -2,7 +2,7 @@
 
 import bytes { Bytes }
 import ./answer { Answer }
-import ./connectivity { Mismatch, Sketch, Update, check_same_plan }
+import ./connectivity { Mismatch, Sketch, check_same_plan }
 import ./envelope { UnreadableSave }
 import ./field { prime }
 import ./history as histories { Checkpoint, History, SitePast }
@@ -10,6 +10,7 @@ import ./plan { Plan }
 import ./report { Position, Report, ReportNumber, SiteName }
 import ./site { Site }
 import ./sums { Slot }
+import ./update { Update }
 
 // The digit has to change whenever a sketch's does.
 const format_tag = "CSC1"

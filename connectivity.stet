@@ -22,6 +22,7 @@ import ./reporter
 import ./row { Row }
 import ./sparse { SparseSketch }
 import ./sums { Slot }
+import ./update as updating
 
 pub type Plan = plans.Plan
 pub type PlanError = plans.PlanError
@@ -30,6 +31,7 @@ pub type Rounds = plans.Rounds
 pub type Node = edge.Node
 pub type Edge = edge.Edge
 pub type UnknownNode = edge.UnknownNode
+pub type Update = updating.Update
 pub type Recovery = recovery.Recovery
 pub type Piece = recovery.Piece
 pub type Connection = recovery.Connection
@@ -45,9 +47,6 @@ pub type Refusal = answer.Refusal
 pub type SiteStatus = collector.SiteStatus
 pub type ClashingSites = collector.ClashingSites
 pub type UnreadableSave = envelope.UnreadableSave
-
-// One step of a stream. Edges are undirected, so the two nodes can come in either order.
-pub type Update = add(Int, Int) | remove(Int, Int)
 
 // What differs between the plans of two sketches, or two collectors, that couldn't be merged.
 pub type Mismatch = seeds | node_counts | rounds
@@ -112,17 +111,13 @@ pub fn Sketch.apply(edit self, update: Update) fails UnknownNode {
     }
   }
 
-  (a, b) = update.ends()
-  changed = Edge.between(checked_node(a, @plan), checked_node(b, @plan)) else return
-  added = changed.cell(@plan.seed)
-  change = if update is :add(_, _) { added } else { added.negated() }
-  placement = changed.placement(@plan.seed)
-  @rows[changed.low].prefetch(placement, @plan.rounds)
-  @rows[changed.high].prefetch(placement, @plan.rounds)
-
-  // The opposite signs are what cancel the edge in any group that has both of its nodes.
-  @rows[changed.low].add(change, placement, @plan.rounds)
-  @rows[changed.high].add(change.negated(), placement, @plan.rounds)
+  effect = update.effect(@plan) else return
+  Edge { low, high } = effect.edge
+  placement = effect.edge.placement(@plan.seed)
+  @rows[low].prefetch(placement, @plan.rounds)
+  @rows[high].prefetch(placement, @plan.rounds)
+  @rows[low].add(effect.sums_for(low), placement, @plan.rounds)
+  @rows[high].add(effect.sums_for(high), placement, @plan.rounds)
 }
 
 // Applies all the updates, or none if one has an unknown node. This uses every core, and is fastest
@@ -216,12 +211,6 @@ pub fn Sketch.to_bytes(self) -> List<u8> {
 
 pub fn Sketch.from_bytes(input: [u8]) -> Sketch fails Unreadable {
   bytes.try_decode<Sketch>(envelope.open(format_tag, input)) else fail :damaged
-}
-
-internal fn Update.ends(self) -> (Int, Int) {
-  match self {
-    :add(a, b) | :remove(a, b) => (a, b)
-  }
 }
 
 internal fn Sketch.merge_sparse(edit self, other: SparseSketch) {

@@ -1,11 +1,11 @@
 // The terms that claims use to say what sites were really given. None of this is compiled.
 
-import ./connectivity { Update }
 import ./field { Residue, prime }
 import ./plan { Plan }
 import ./report { Position, Report, ReportNumber }
 import ./sparse { SparseSketch }
 import ./sums { Slot, total }
+import ./update { Update }
 
 // The point at which a site cut a report. A site that's restored from an old save may have several
 // with one number, and they're told apart by the fingerprints of their updates.

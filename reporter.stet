@@ -1,7 +1,6 @@
 // Takes one site's updates, and cuts numbered reports of them.
 
 import bytes { Bytes }
-import ./connectivity { Update }
 import ./edge { UnknownNode }
 import ./envelope { UnreadableSave }
 import ./field { prime }
@@ -10,6 +9,7 @@ import ./plan { Plan }
 import ./report { Position, Report, SiteName }
 import ./sparse { SparseSketch }
 import ./sums { Slot }
+import ./update { Update }
 
 // The digit has to change whenever a sketch's does.
 const format_tag = "CSS1"

@@ -3,13 +3,13 @@
 import bytes { Bytes }
 import ./batch { Batch }
 import ./cell { Cell }
-import ./connectivity { Update }
-import ./edge { Edge, Node, UnknownNode, checked_node }
+import ./edge { Edge, Node, UnknownNode }
 import ./field { Residue, prime }
 import ./peak { Peak }
 import ./plan { Plan, Rounds, max_nodes }
 import ./row { Row }
 import ./sums { Slot }
+import ./update { Update }
 
 // The rows of a sketch, without those that are all zeros. Its owner keeps the plan.
 pub type SparseSketch {
@@ -75,16 +75,14 @@ pub fn SparseSketch.apply(edit self, update: Update, plan: Plan) fails UnknownNo
     }
   }
 
-  (a, b) = update.ends()
-  changed = Edge.between(checked_node(a, plan), checked_node(b, plan)) else return
-  added = changed.cell(plan.seed)
-  change = if update is :add(_, _) { added } else { added.negated() }
-  placement = changed.placement(plan.seed)
+  effect = update.effect(plan) else return
+  Edge { low, high } = effect.edge
+  placement = effect.edge.placement(plan.seed)
   size_before = @rows.by_node.size
-  @add_to_row(changed.low, change, placement, plan.rounds)
-  @add_to_row(changed.high, change.negated(), placement, plan.rounds)
+  @add_to_row(low, effect.sums_for(low), placement, plan.rounds)
+  @add_to_row(high, effect.sums_for(high), placement, plan.rounds)
   @rows.give_back_room(size_before)
-  @fingerprint = field.add(@fingerprint, change.fingerprints)
+  @fingerprint = field.add(@fingerprint, effect.fingerprint())
 }
 
 pub fn SparseSketch.apply_all(edit self, updates: [Update], plan: Plan) fails UnknownNode {
@@ -101,7 +99,8 @@ pub fn SparseSketch.apply_all(edit self, updates: [Update], plan: Plan) fails Un
   Batch(updates, plan).apply_to_sparse(edit @rows.by_node, plan)
   @rows.give_back_room(size_before)
   for update in updates {
-    @fingerprint = field.add(@fingerprint, fingerprint_of(update, plan))
+    effect = update.effect(plan) else continue
+    @fingerprint = field.add(@fingerprint, effect.fingerprint())
   }
 }
 
@@ -186,15 +185,6 @@ fn SparseSketch.add_to_row(edit self, node: Node, change: Cell, placement: u64, 
   own.prefetch(placement, rounds)
   own.add(change, placement, rounds)
   if own.is_empty() { @rows.by_node.swap_remove(node) }
-}
-
-fn fingerprint_of(update: Update, plan: Plan) -> Residue {
-  proved require sums.has_known_nodes(update, plan)
-
-  (a, b) = update.ends()
-  changed = Edge.between(a, b) else return 0
-  added = changed.cell(plan.seed).fingerprints
-  if update is :add(_, _) { added } else { field.negate(added) }
 }
 
 pub spec fn SparseSketch.sum_at(self, slot: Slot) -> Int { sums.sparse_sum_at(@rows.by_node, slot) }

@@ -1,11 +1,11 @@
 // The terms that claims use to speak of a sketch's sums one at a time. None of this is compiled.
 
 import ./cell { Cell }
-import ./connectivity { Update }
 import ./edge { Edge, Node }
 import ./field { prime }
 import ./plan { Plan, max_nodes }
 import ./row { Row }
+import ./update { Update }
 
 pub type Part = count | ids | fingerprints
 
