@@ -34,6 +34,7 @@ pub Backlog is Equal {
 }
 
 pub Backlog is StandIn {
+  // As with Rows, the writer only reads this copy, so a native release leaves it out.
   fn stand_in(self) -> Map<ReportNumber, Change> { copy @by_number }
 
   fn from_stand_in(take by_number: Map<ReportNumber, Change>) -> Backlog? {

@@ -7,13 +7,14 @@ import ./edge { Edge, Node, UnknownNode }
 import ./field { prime }
 import ./plan { Plan, max_nodes }
 import ./row { Row }
-import ./sums { Slot, sparse_sum_at, sum_at }
+import ./sums { Slot, sum_at }
 import ./update { Effect, Update }
 
 // This is enough to keep the cores busy when some nodes have far more updates than others.
 const part_count = 256
 
-pub type Batch { halves: List<HalfUpdate> = [] }
+pub type Batch { halves: List<HalfUpdate> }
+  claim @halves.sorted((a, b) => a.node < b.node)
 
 // An update, as one of its two nodes sees it.
 type HalfUpdate { node: u32, other: u32, is_addition: Bool }
@@ -27,159 +28,80 @@ pub fn Batch.new(updates: [Update], plan: Plan) -> Batch fails UnknownNode {
 
   claim if succeeds { result.fits(plan) }
 
-  var pending = Batch {}
+  var halves = List<HalfUpdate>()
   for at, update in updates {
     invariant every slot: Slot {
-      pending.total(plan, slot) == sums.total(updates[..at], plan, slot)
+      total(halves, plan, slot) == sums.total(updates[..at], plan, slot)
     }
 
     changed = update.edge(plan) else continue
-    pending.push(changed, update.is_addition())
+    push_halves(edit halves, changed, update.is_addition())
   }
 
-  pending
+  halves.sort_by_int(half => half.node)
+  Batch { halves }
 }
 
-fn Batch.push(edit self, changed: Edge, is_addition: Bool) {
+fn push_halves(edit halves: List<HalfUpdate>, changed: Edge, is_addition: Bool) {
   claim every plan: Plan {
     every slot: Slot {
-      @total(plan, slot)
-        == (old self).total(plan, slot) + sums.edge_share(changed, is_addition, plan, slot)
+      total(halves, plan, slot)
+        == total(old halves, plan, slot) + sums.edge_share(changed, is_addition, plan, slot)
     }
   }
 
   (low, high) = (u32(changed.low), u32(changed.high))
-  @halves.push(HalfUpdate { node: low, other: high, is_addition })
-  @halves.push(HalfUpdate { node: high, other: low, is_addition })
+  halves.push(HalfUpdate { node: low, other: high, is_addition })
+  halves.push(HalfUpdate { node: high, other: low, is_addition })
 }
 
-pub fn Batch.apply_to(take self, edit rows: [Row], plan: Plan) {
+// Applies it to the rows of a whole sketch.
+pub fn Batch.apply_to(self, edit rows: [Row], plan: Plan) {
   claim every slot: Slot {
     slot.node >= rows.size
       or sum_at(rows, slot.node, slot.index, slot.part)
-        == (sum_at(old rows, slot.node, slot.index, slot.part) + (old self).total(plan, slot))
-          % prime
+        == (sum_at(old rows, slot.node, slot.index, slot.part) + @total(plan, slot)) % prime
   }
 
-  var halves = take @halves
-  halves.sort_by_int(half => half.node)
   rows.parallel_chunks(rows.size / part_count + 1, (first_node, edit part) => {
     invariant every node in first_node..rows.size { identical(rows[node], (old rows)[node]) }
     invariant every slot: Slot {
       slot.node >= min(first_node, rows.size)
         or slot.part.within(rows[slot.node].at(slot.index))
-          == (slot.part.within((old rows)[slot.node].at(slot.index)) + total(halves, plan, slot))
-            % prime
+          == (slot.part.within((old rows)[slot.node].at(slot.index)) + @total(plan, slot)) % prime
     }
 
-    apply_to_part(halves, edit part, first_node, plan)
+    apply_to_part(@halves, edit part, first_node, plan)
   })
 }
 
-// Does the same to a sketch that leaves out its empty rows, in time that follows the batch's size.
-pub fn Batch.apply_to_sparse(take self, edit rows: Map<Node, Row>, plan: Plan) {
-  claim every slot: Slot {
-    sparse_sum_at(rows, slot)
-      == (sparse_sum_at(old rows, slot) + (old self).total(plan, slot)) % prime
+// Returns the nodes whose rows it changes.
+pub fn Batch.nodes(self) -> List<Node> {
+  claim result.all_distinct(node => node)
+  claim every plan: Plan {
+    if @fits(plan) {
+      every node in result { node < plan.node_count }
+    }
   }
 
-  claim if every _, own in old rows { not own.is_empty() } {
-    every _, own in rows { not own.is_empty() }
-  }
-
-  claim if (old self).fits(plan)
-      and every node, own in old rows { node < plan.node_count and own.fits(plan.rounds) } {
-    every node, own in rows { node < plan.node_count and own.fits(plan.rounds) }
-  }
-
-  var halves = take @halves
-  halves.sort_by_int(half => half.node)
-  var nodes: List<Node> = halves.map(half => Int(half.node))
-  nodes.dedup()
-
-  // The cores can't share the map, so the rows are moved out of it while they change.
-  var touched = take_out(edit rows, nodes)
-  apply_to_nodes(halves, edit touched, nodes, plan)
-  put_back(edit rows, nodes, touched)
-
-  // The nodes that were taken out have gained their totals, and the other nodes' totals are zero.
-  prove every slot: Slot { total(halves, plan, slot) == (old self).total(plan, slot) }
-  prove every half in halves { nodes.has(Int(half.node)) }
-  prove every node in nodes {
+  claim every plan: Plan {
     every slot: Slot {
-      if slot.node == node {
-        sparse_sum_at(rows, slot)
-          == (sparse_sum_at(old rows, slot) + total(halves, plan, slot)) % prime
-      }
+      if every node in result { node != slot.node } { @total(plan, slot) == 0 }
     }
   }
 
-  prove every slot: Slot {
-    if every node in nodes { node != slot.node } { total(halves, plan, slot) == 0 }
-  }
+  var nodes: List<Node> = @halves.map(half => Int(half.node))
+  nodes.dedup()
+  prove every half in @halves { nodes.has(Int(half.node)) }
+  nodes
 }
 
-fn take_out(edit rows: Map<Node, Row>, nodes: [Node]) -> List<Row> {
-  proved require nodes.all_distinct(node => node)
-  claim result.size == nodes.size
-  claim every at, node in nodes {
-    if (old rows).get(node) is some(own) { result[at] == own } else { result[at].is_empty() }
-  }
+// Applies it to `touched`, which has a row for each of `nodes`.
+pub fn Batch.apply_to_nodes(self, edit touched: [Row], nodes: [Node], plan: Plan) {
+  proved require touched.size == nodes.size
+  claim every at, own in touched { has_gained((old touched)[at], own, nodes[at], @halves, plan) }
 
-  claim every node: Node {
-    if nodes.has(node) { not rows.has(node) } else { rows.get(node) == (old rows).get(node) }
-  }
-
-  var taken = List<Row>()
-  for done, next in nodes {
-    invariant taken.size == done
-    invariant every at, node in nodes[..done] {
-      if (old rows).get(node) is some(own) { taken[at] == own } else { taken[at].is_empty() }
-    }
-
-    invariant every node: Node {
-      if nodes[..done].has(node) {
-        not rows.has(node)
-      } else {
-        rows.get(node) == (old rows).get(node)
-      }
-    }
-
-    taken.push(rows.swap_remove(next) else Row.new())
-  }
-
-  taken
-}
-
-// Puts each row under its node, unless it's empty.
-fn put_back(edit rows: Map<Node, Row>, nodes: [Node], take touched: List<Row>) {
-  proved require nodes.all_distinct(node => node) and touched.size == nodes.size
-  proved require every node in nodes { not rows.has(node) }
-  claim every at, own in old touched {
-    if own.is_empty() { not rows.has(nodes[at]) } else { rows.get(nodes[at]) == own }
-  }
-
-  claim every node: Node { nodes.has(node) or rows.get(node) == (old rows).get(node) }
-
-  for done, next in take touched {
-    invariant every at, own in (old touched)[..done] {
-      if own.is_empty() { not rows.has(nodes[at]) } else { rows.get(nodes[at]) == own }
-    }
-
-    invariant every node: Node {
-      nodes[..done].has(node) or rows.get(node) == (old rows).get(node)
-    }
-
-    if not next.is_empty() { rows[nodes[done]] = next }
-  }
-}
-
-// Applies the sorted `halves` to `touched`, which has a row for each of `nodes`.
-fn apply_to_nodes(halves: [HalfUpdate], edit touched: [Row], nodes: [Node], plan: Plan) {
-  proved require halves.sorted((a, b) => a.node < b.node) and touched.size == nodes.size
-  claim every at, own in touched { has_gained((old touched)[at], own, nodes[at], halves, plan) }
-
-  touched.parallel_chunks(1, (at, edit part) => apply_to_part(halves, edit part, nodes[at], plan))
+  touched.parallel_chunks(1, (at, edit part) => apply_to_part(@halves, edit part, nodes[at], plan))
 }
 
 // Whether `after` is what `halves` make of a node's row.

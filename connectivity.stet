@@ -220,7 +220,7 @@ internal fn Sketch.merge_sparse(edit self, other: SparseSketch) {
     @sum_at(slot) == ((old self).sum_at(slot) + other.sum_at(slot)) % prime
   }
 
-  other.add_to(edit @rows, @plan)
+  other.rows.add_to(edit @rows, @plan)
 }
 
 internal fn Sketch.cut(self, group: [Node], round: Size) -> Cut {
