@@ -12,9 +12,6 @@ import ./site { Site }
 import ./sums { Slot }
 import ./update { Update }
 
-// The digit has to change whenever a sketch's does.
-const format_tag = "CSC1"
-
 // The number of a site's last counted report, and those that are waiting, in ascending order.
 pub data SiteStatus { name: SiteName, position: Position, waiting: List<ReportNumber> }
 
@@ -84,10 +81,7 @@ pub fn Collector.receive(edit self, input: [u8]) -> Answer {
     }
   }
 
-  arrived = Report.from_bytes(input) catch reason {
-    return :refused(if reason is :unknown_format { :not_a_report } else { :damaged })
-  }
-
+  arrived = Report.from_bytes(input) catch reason { return :refused(reason) }
   if arrived.plan != @plan { return :refused(:other_plan) }
   if @barred.has(arrived.site) { return :refused(:dropped_site) }
   edit sender = @by_name.get_or_insert(arrived.site, Site())
@@ -289,15 +283,10 @@ pub fn Collector.sites(self) -> List<SiteStatus> {
 }
 
 // Returns bytes to save, which include the waiting reports and the barred names.
-pub fn Collector.to_bytes(self) -> List<u8> {
-  var out = copy format_tag.bytes
-  bytes.encode_to(self, edit out)
-  envelope.seal(edit out)
-  out
-}
+pub fn Collector.to_bytes(self) -> List<u8> { envelope.collector.write(self) }
 
 pub fn Collector.from_bytes(input: [u8]) -> Collector fails UnreadableSave {
-  bytes.try_decode<Collector>(envelope.open_save(format_tag, input)) else fail :damaged
+  envelope.collector.read(input)
 }
 
 spec fn Collector.answer_to(self, sent: Report) -> Answer {

@@ -46,6 +46,7 @@ pub type Answer = answer.Answer
 pub type Refusal = answer.Refusal
 pub type SiteStatus = collector.SiteStatus
 pub type ClashingSites = collector.ClashingSites
+pub type Unreadable = envelope.Unreadable
 pub type UnreadableSave = envelope.UnreadableSave
 
 // What differs between the plans of two sketches, or two collectors, that couldn't be merged.
@@ -63,21 +64,6 @@ pub Mismatch is Shown {
 
 // What a group's sketches show: an edge that leaves it, that there's none, or neither.
 pub type Outgoing = found(Edge) | closed | unresolved
-
-// Why bytes couldn't be read as a sketch.
-pub type Unreadable = unknown_format | damaged
-
-pub Unreadable is Shown {
-  fn text(self) -> Text {
-    match self {
-      :unknown_format => "this isn't a sketch that this version can read"
-      :damaged => "the sketch is damaged or cut short"
-    }
-  }
-}
-
-// The digit has to change if the hashes or the order of a row's cells ever do.
-const format_tag = "CSK1"
 
 // The sketches of all the nodes, for the part of a stream that one site has seen. Two are equal
 // if their streams leave every edge with the same count.
@@ -202,16 +188,9 @@ pub fn Sketch.recover(self) -> Recovery {
 }
 
 // Returns bytes to save or to send to another site. They end with a checksum.
-pub fn Sketch.to_bytes(self) -> List<u8> {
-  var out = copy format_tag.bytes
-  bytes.encode_to(self, edit out)
-  envelope.seal(edit out)
-  out
-}
+pub fn Sketch.to_bytes(self) -> List<u8> { envelope.sketch.write(self) }
 
-pub fn Sketch.from_bytes(input: [u8]) -> Sketch fails Unreadable {
-  bytes.try_decode<Sketch>(envelope.open(format_tag, input)) else fail :damaged
-}
+pub fn Sketch.from_bytes(input: [u8]) -> Sketch fails Unreadable { envelope.sketch.read(input) }
 
 internal fn Sketch.merge_sparse(edit self, other: SparseSketch) {
   proved require other.fits(@plan)

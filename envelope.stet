@@ -1,8 +1,22 @@
-// What goes around all the bytes that are saved or sent: a tag that says what they are, and a
-// checksum, since a damaged sum would otherwise spoil every sketch that it was merged into.
+// Writes and reads all the bytes that are saved or sent. They start with a tag that says what they
+// are, and end with a checksum, since a damaged sum would otherwise spoil every sketch that it was
+// merged into.
 
+import bytes { Anywhere, Bytes }
 import crc
-import ./connectivity { Unreadable }
+import ./answer { Refusal }
+
+// Why bytes couldn't be read as a sketch.
+pub type Unreadable = unknown_format | damaged
+
+pub Unreadable is Shown {
+  fn text(self) -> Text {
+    match self {
+      :unknown_format => "this isn't a sketch that this version can read"
+      :damaged => "the sketch is damaged or cut short"
+    }
+  }
+}
 
 // Why bytes couldn't be read as a saved reporter or collector.
 pub type UnreadableSave = unknown_format | damaged
@@ -16,22 +30,31 @@ pub UnreadableSave is Shown {
   }
 }
 
-// Ends `out`, which starts with its tag, with a checksum.
-pub fn seal(edit out: List<u8>) { out.put_le32(crc.crc32c(0, out)) }
+// One kind of bytes: its tag, and what its reader fails with.
+pub type Format<Failure: Plain> { tag: Str, wrong_tag: Failure, damaged: Failure }
 
-// Returns what's between the tag and the checksum.
-pub fn open(tag: [u8], input: [u8]) -> [u8] fails Unreadable {
-  if not input.starts_with(tag) { fail :unknown_format }
-  end = input.size - 4
-  if end < tag.size or input.le32(end) != crc.crc32c(0, input[..end]) { fail :damaged }
-  input[tag.size..end]
+// Every tag's digit has to change if the hashes or the order of a row's cells ever do.
+pub const sketch = Format<Unreadable> { tag: "CSK1", wrong_tag: :unknown_format, damaged: :damaged }
+pub const report = Format<Refusal> { tag: "CSR1", wrong_tag: :not_a_report, damaged: :damaged }
+
+pub const reporter = Format<UnreadableSave> {
+  tag: "CSS1",
+  wrong_tag: :unknown_format,
+  damaged: :damaged,
 }
 
-pub fn open_save(tag: [u8], input: [u8]) -> [u8] fails UnreadableSave {
-  open(tag, input) catch reason {
-    match reason {
-      :unknown_format => fail :unknown_format
-      :damaged => fail :damaged
-    }
-  }
+pub const collector = Format<UnreadableSave> { ..reporter, tag: "CSC1" }
+
+pub fn Format.write<Failure: Plain, T: Bytes<Anywhere>>(self, value: T) -> List<u8> {
+  var out = copy @tag.bytes
+  bytes.encode_to(value, edit out)
+  out.put_le32(crc.crc32c(0, out))
+  out
+}
+
+pub fn Format.read<Failure: Plain, T: Bytes<Anywhere>>(self, input: [u8]) -> T fails Failure {
+  if not input.starts_with(@tag) { fail @wrong_tag }
+  end = input.size - 4
+  if end < @tag.size or input.le32(end) != crc.crc32c(0, input[..end]) { fail @damaged }
+  bytes.try_decode<T>(input[@tag.size..end]) else fail @damaged
 }

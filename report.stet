@@ -1,15 +1,12 @@
 // What a reporter sends to a collector.
 
 import bytes { Bytes }
-import ./connectivity { Unreadable }
+import ./answer { Refusal }
 import ./envelope
 import ./field { Residue }
 import ./plan { Plan }
 import ./sparse { SparseSketch }
 import ./sums { Slot }
-
-// The digit has to change whenever a sketch's does.
-const format_tag = "CSR1"
 
 pub type SiteName = Text where not it.is_empty()
 pub type ReportNumber = Int where it >= 1
@@ -34,16 +31,13 @@ pub fn Report.to_bytes(self) -> List<u8> {
     }
   }
 
-  var out = copy format_tag.bytes
-  bytes.encode_to(self, edit out)
-  envelope.seal(edit out)
-  out
+  envelope.report.write(self)
 }
 
-pub fn Report.from_bytes(input: [u8]) -> Report fails Unreadable {
+pub fn Report.from_bytes(input: [u8]) -> Report fails Refusal {
   claim if succeeds { result.sums.fits(result.plan) }
 
-  arrived = bytes.try_decode<Report>(envelope.open(format_tag, input)) else fail :damaged
+  arrived: Report = envelope.report.read(input)
   if not arrived.sums.fits(arrived.plan) { fail :damaged }
   arrived
 }

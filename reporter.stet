@@ -11,9 +11,6 @@ import ./sparse { SparseSketch }
 import ./sums { Slot }
 import ./update { Update }
 
-// The digit has to change whenever a sketch's does.
-const format_tag = "CSS1"
-
 pub data EmptySiteName {}
 
 pub EmptySiteName is Shown {
@@ -118,15 +115,10 @@ pub fn Reporter.cut_full_report(edit self, past: Int = 0) -> List<u8> fails OutO
 }
 
 // Returns bytes to save, which include the updates that haven't been reported yet.
-pub fn Reporter.to_bytes(self) -> List<u8> {
-  var out = copy format_tag.bytes
-  bytes.encode_to(self, edit out)
-  envelope.seal(edit out)
-  out
-}
+pub fn Reporter.to_bytes(self) -> List<u8> { envelope.reporter.write(self) }
 
 pub fn Reporter.from_bytes(input: [u8]) -> Reporter fails UnreadableSave {
-  bytes.try_decode<Reporter>(envelope.open_save(format_tag, input)) else fail :damaged
+  envelope.reporter.read(input)
 }
 
 // Takes the number after `past`, and returns the sums of the updates that are newly reported.
