@@ -35,7 +35,7 @@ pub type Collector { pub readonly plan: Plan, by_name: Map<SiteName, Site>, barr
   claim every method {
     every name: SiteName {
       every number: ReportNumber {
-        if (old self).has_passed(name, number) { @has_passed(name, number) }
+        if (old self).ignores(name, number) { @ignores(name, number) }
       }
     }
   }
@@ -68,8 +68,8 @@ pub fn Collector.receive(edit self, input: [u8]) -> Answer {
 
   // So once a report is counted, none of its site's with that number or a lower one ever matters.
   claim if Report.from_bytes(input) returns sent {
-    (result != :counted or @has_passed(sent.site, sent.number))
-      and (not (old self).has_passed(sent.site, sent.number) or identical(self, old self))
+    (result != :counted or @ignores(sent.site, sent.number))
+      and (not (old self).ignores(sent.site, sent.number) or identical(self, old self))
   }
 
   // This holds of any true report, so it doesn't matter which arrive, how often or in what order.
@@ -114,8 +114,12 @@ pub fn Collector.drop_site(edit self, name: Str) {
 // names. If both list a site, the reports that wait where it's at position 0 arrive after the
 // merge. It's refused if it could count a site twice, or would list one that's barred.
 pub fn Collector.merge(edit self, other: Collector) fails Mismatch | ClashingSites {
+  // It's refused for just these reasons, and then changes nothing.
   claim fails == (@plan != other.plan or any name: SiteName { (old self).is_clash(other, name) })
   claim if fails { identical(self, old self) }
+
+  // Otherwise it has just the barred names and the sites of both. What that means for later reports
+  // follows from these, and is `carry_on_after_merge` in proved.stet.
   claim if succeeds {
     every name: Text {
       @barred.has(name) == ((old @barred).has(name) or other.barred.has(name))
@@ -126,27 +130,18 @@ pub fn Collector.merge(edit self, other: Collector) fails Mismatch | ClashingSit
     every name: SiteName { @has_merged(old self, other, name) }
   }
 
-  claim if succeeds {
-    @answers_as(old self, other) and @answers_as(other, old self)
-  }
-
-  claim if succeeds and @has_counted_no_more_than(old self, other) {
+  // The sites' sums add up to those of both, unless a waiting report was counted. `has_merged` only
+  // speaks of one site at a time, and `merge_collectors` in proved.stet needs their total.
+  claim if succeeds and @keeps_positions_of(old self, other) {
     every slot: Slot {
       @total_at(slot) == (old self).total_at(slot) + other.total_at(slot)
     }
   }
 
-  // No merge makes an update count twice, or loses one.
+  // No merge makes an update count twice, or loses one. `has_merged` doesn't cover this, since it
+  // says nothing of a site's sums once a waiting report has been counted.
   claim every history: History {
     if (old self).is_true(history) and other.is_true(history) { @is_true(history) }
-  }
-
-  claim if succeeds {
-    every name: SiteName {
-      every number: ReportNumber {
-        if other.has_passed(name, number) { @has_passed(name, number) }
-      }
-    }
   }
 
   check_same_plan(@plan, other.plan)
@@ -162,7 +157,7 @@ pub fn Collector.merge(edit self, other: Collector) fails Mismatch | ClashingSit
       }
     }
 
-    invariant if @has_counted_no_more_than(old self, other) {
+    invariant if @keeps_positions_of(old self, other) {
       every slot: Slot {
         @total_at(slot) + _rest.entry_list().sum(left => left.value.counted.sum_at(slot))
           == (old self).total_at(slot) + other.total_at(slot)
@@ -173,8 +168,8 @@ pub fn Collector.merge(edit self, other: Collector) fails Mismatch | ClashingSit
     @merge_site(name, theirs)
 
     // If no waiting report has been counted so far, none had been before this site.
-    prove if @has_counted_no_more_than(old self, other) {
-      before.has_counted_no_more_than(old self, other)
+    prove if @keeps_positions_of(old self, other) {
+      before.keeps_positions_of(old self, other)
         and @site_named(name).position == max(before.site_named(name).position, theirs.position)
     }
   }
@@ -220,7 +215,7 @@ fn Collector.clashes_with(self, other: Collector) -> List<SiteName> {
   claim every name: SiteName { result.has(name) == @is_clash(other, name) }
 
   var clashing = other.by_name.keys().filter(name => {
-    @barred.has(name) or (@has_counted(name) and other.has_counted(name))
+    @barred.has(name) or (@position_of(name) > 0 and other.position_of(name) > 0)
   })
 
   for name in other.barred {
@@ -234,8 +229,8 @@ fn Collector.clashes_with(self, other: Collector) -> List<SiteName> {
   clashing
 }
 
-fn Collector.has_counted(self, name: SiteName) -> Bool {
-  @by_name.get(name) is some(known) and known.position > 0
+fn Collector.position_of(self, name: SiteName) -> Position {
+  if @by_name.get(name) is some(known) { known.position } else { 0 }
 }
 
 // Returns the sketch of all that's been counted. Each call adds up the sites' sums afresh.
@@ -297,8 +292,9 @@ spec fn Collector.answer_to(self, sent: Report) -> Answer {
 
 spec fn Collector.site_named(self, name: SiteName) -> Site { @by_name.get(name) else Site() }
 
-// Whether a site's position has reached this number, or the site is barred.
-spec fn Collector.has_passed(self, name: SiteName, number: ReportNumber) -> Bool {
+// Whether it ignores a site's reports with this number, since it has got that far or barred the
+// site.
+internal spec fn Collector.ignores(self, name: SiteName, number: ReportNumber) -> Bool {
   @barred.has(name) or (@by_name.get(name) is some(known) and known.position >= number)
 }
 
@@ -321,7 +317,7 @@ spec fn Collector.has_merged(self, one: Collector, other: Collector, name: SiteN
 }
 
 // Whether it answers reports as `source` would, from the sites that only `source` lists.
-spec fn Collector.answers_as(self, source: Collector, other: Collector) -> Bool {
+internal spec fn Collector.answers_as(self, source: Collector, other: Collector) -> Bool {
   every sent: Report {
     if source.by_name.has(sent.site) and not other.by_name.has(sent.site) {
       @answer_to(sent) == source.answer_to(sent)
@@ -329,12 +325,9 @@ spec fn Collector.answers_as(self, source: Collector, other: Collector) -> Bool 
   }
 }
 
-// Whether no site is further on than it was in both collectors, so no waiting report was counted.
-internal spec fn Collector.has_counted_no_more_than(
-  self,
-  one: Collector,
-  other: Collector,
-) -> Bool {
+// Whether the merge of two collectors moved no site further on than the further of its two
+// positions, which means that it counted no waiting report.
+internal spec fn Collector.keeps_positions_of(self, one: Collector, other: Collector) -> Bool {
   every name, known in @by_name {
     known.position <= max(one.site_named(name).position, other.site_named(name).position)
   }

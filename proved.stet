@@ -6,6 +6,7 @@ import ./edge
 import ./field { prime }
 import ./history { History }
 import ./plan { level_count }
+import ./report { ReportNumber, SiteName }
 import ./sums { Part, Slot, has_known_nodes, share, total }
 
 // Adding an edge and removing it restores any sketch, whichever node is named first.
@@ -138,11 +139,31 @@ pub fn merge_collectors(north: Collector, south: Collector) -> ProofOnly<Bool> {
   merged.merge(south)
   both.merge(south.sketch())
   combined = merged.sketch()
-  prove if merged.has_counted_no_more_than(north, south) { combined == both } by {
+  prove if merged.keeps_positions_of(north, south) { combined == both } by {
     same_sums_are_equal(combined, both)
   }
 
-  proof_only(not merged.has_counted_no_more_than(north, south) or combined == both)
+  proof_only(not merged.keeps_positions_of(north, south) or combined == both)
+}
+
+// After a merge, a site that only one collector listed gets the answers that it would have got
+// there, and a report that either one ignored is still ignored.
+pub fn carry_on_after_merge(edit north: Collector, south: Collector) {
+  claim if succeeds {
+    north.answers_as(old north, south) and north.answers_as(south, old north)
+  }
+
+  claim if succeeds {
+    every name: SiteName {
+      every number: ReportNumber {
+        if (old north).ignores(name, number) or south.ignores(name, number) {
+          north.ignores(name, number)
+        }
+      }
+    }
+  }
+
+  north.merge(south)
 }
 
 // An edge cancels in a group that has both of its nodes, and isn't seen by one that has neither.
