@@ -173,9 +173,12 @@ pub fn update_that_stays_on_one_side(
   group: [Node],
   round: Size,
 ) -> ProofOnly<Bool> {
-  proved require round < sketch.plan.rounds and has_no_repeats(group)
+  proved require round < sketch.plan.rounds and group.all_distinct(node => node)
   proved require every node in group { node < sketch.plan.node_count }
-  proved require is_in(group, update.ends().0) == is_in(group, update.ends().1)
+  proved require if has_known_nodes(update, sketch.plan) {
+    group.has(update.ends().0) == group.has(update.ends().1)
+  }
+
   claim fails == not has_known_nodes(update, sketch.plan)
   claim if succeeds { result }
 
@@ -197,7 +200,7 @@ pub fn update_that_stays_on_one_side(
 // Once a group's own edges have canceled, a single edge that leaves it shows in every round. This
 // ties what decoding looks for to what an update writes.
 pub fn add_only_outgoing_edge(edit sketch: Sketch, link: Edge, group: [Node], round: Size) {
-  proved require round < sketch.plan.rounds and has_no_repeats(group)
+  proved require round < sketch.plan.rounds and group.all_distinct(node => node)
   proved require group.has(link.low) != group.has(link.high) and sketch.is_empty(group, round)
   claim fails == (link.high >= sketch.plan.node_count)
   claim if succeeds {
@@ -231,27 +234,17 @@ pub fn add_only_outgoing_edge(edit sketch: Sketch, link: Edge, group: [Node], ro
   )
 }
 
-spec fn has_no_repeats(group: [Node]) -> Bool {
-  every i in 0..group.size {
-    every j in 0..i { group[i] != group[j] }
-  }
-}
-
-spec fn is_in(group: [Node], node: Int) -> Bool {
-  any member in group { member == node }
-}
-
 spec fn share_in(
   group: [Node],
   update: Update,
   plan: Plan,
-  node: Int,
+  node: Node,
   index: Size,
   part: Part,
 ) -> Int {
   claim result >= 0
 
-  if is_in(group, node) { share(update, plan, Slot { node, index, part }) } else { 0 }
+  if group.has(node) { share(update, plan, Slot { node, index, part }) } else { 0 }
 }
 
 // A group's total gains the shares of those of the update's two nodes that are in it.
@@ -263,7 +256,7 @@ proof fn total_gains_shares(
   index: Size,
   part: Part,
 ) {
-  require has_no_repeats(group)
+  require group.all_distinct(node => node) and has_known_nodes(update, before.plan)
   require every slot: Slot {
     after.sum_at(slot) == (before.sum_at(slot) + share(update, before.plan, slot)) % prime
   }
@@ -279,7 +272,7 @@ proof fn total_gains_shares(
     rest = group[..group.size - 1]
     total_gains_shares(before, after, update, rest, index, part)
     slot = Slot { node, index, part }
-    prove not is_in(rest, node)
+    prove not rest.has(node)
     prove after.sum_at(slot) == (before.sum_at(slot) + share(update, before.plan, slot)) % prime
     prove after.group_total(group, index, part)
       == after.group_total(rest, index, part) + after.sum_at(slot)
