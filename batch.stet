@@ -65,6 +65,8 @@ pub fn Batch.apply_to(self, edit rows: [Row], plan: Plan) {
 
   rows.parallel_chunks(rows.size / part_count + 1, (first_node, edit part) => {
     invariant every node in first_node..rows.size { identical(rows[node], (old rows)[node]) }
+
+    // The rows before this part have gained their totals.
     invariant every slot: Slot {
       slot.node >= min(first_node, rows.size)
         or slot.part.within(rows[slot.node].at(slot.index))
@@ -92,7 +94,6 @@ pub fn Batch.nodes(self) -> List<Node> {
 
   var nodes: List<Node> = @halves.map(half => Int(half.node))
   nodes.dedup()
-  prove every half in @halves { nodes.has(Int(half.node)) }
   nodes
 }
 

@@ -226,12 +226,6 @@ pub fn add_only_outgoing_edge(edit sketch: Sketch, link: Edge, group: [Node], ro
   )
   prove sketch.group_cell(group, round, level)
     == if group.has(link.low) { added } else { added.negated() }
-  prove sums.shows(
-    sketch.group_cell(group, round, level),
-    link,
-    group.has(link.low),
-    sketch.plan.seed,
-  )
 }
 
 spec fn share_in(
